@@ -1,0 +1,15 @@
+# Notes
+
+## Open questions
+- **How wide is the common scale?** SPEC.md doesn't say. A mantissa and a rescaled value are signed
+  64-bit integers, and a total is a signed 128-bit one. Readings may be negative.
+- **Should totals outlive a restart?** SPEC.md asks for no storage, so they're kept in memory only,
+  and a channel always starts from zero. For billing, the gateway has to save what it needs.
+
+## Rules that must always hold
+1. A reading whose exponent is outside its channel's declared range is never counted.
+2. A reading is never rounded and never overflows. It keeps its exact value, or it's reported.
+3. A reading that's reported leaves the totals as they were.
+4. A channel's total is the exact sum of the readings that it accepted, and its count is how many.
+5. Rescaling to a finer scale and back returns the original value.
+6. A reading that's in range and fits the scale is never turned away while the count has room.
