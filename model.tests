@@ -1,0 +1,18 @@
+// A slow, plain version of rescaling for the tests. It works on digits, and does no arithmetic on
+// the mantissa, so it can't share an overflow or a rounding mistake with the library.
+
+pub type Outcome = units(Int) | too_large | too_precise
+
+// Writes the number out, moves its decimal point, and reads it back.
+pub fn move_point(mantissa: Int, exponent: Int, scale: Int) -> Outcome {
+  if mantissa == 0 { return :units(0) }
+
+  var digits = "{mantissa}"
+  for _ in scale..exponent { digits.push('0') }
+  for _ in exponent..scale {
+    if not digits.ends_with("0") { return :too_precise }
+    _ = digits.pop()
+  }
+
+  if digits.to_int() is some(units) { :units(units) } else { :too_large }
+}
