@@ -3,4 +3,58 @@
 // A panic could cost the gateway its totals, so a release has to prove every sum and product.
 must not panic
 
-import ./reading
+import ./reading { Reading }
+
+// The exponents that a channel's driver may report, including both ends.
+pub data ExponentRange { lowest: i32, highest: i32 } where lowest <= highest
+
+// What a channel has accepted so far: `count` readings, worth `sum` × 10^`scale` in all.
+pub data Totals { sum: i128, count: Int, scale: i32 }
+
+// Why a reading was left out of a channel's totals.
+pub type Refusal =
+  // Its exponent is outside the channel's declared range.
+  | exponent_out_of_range
+  // It would need more than a signed 64-bit integer at the channel's scale.
+  | too_large
+  // It has digits below the channel's unit, so it would have to be rounded.
+  | too_precise
+  // The channel already holds 2^63 - 1 readings, and can't count another.
+  | channel_full
+
+Refusal is Shown {
+  fn text(self) -> Text {
+    match self {
+      :exponent_out_of_range => "the exponent is outside the channel's declared range"
+      :too_large => "the reading is too large for the channel's scale"
+      :too_precise => "the reading would have to be rounded to fit the channel's scale"
+      :channel_full => "the channel can't count any more readings"
+    }
+  }
+}
+
+// One sensor's running totals.
+pub type Channel { range: ExponentRange, scale: i32, sum: i128 = 0, count: Int = 0 }
+
+// Starts an empty channel that counts in units of 10^`scale`. The scale needn't be in the range.
+export fn Channel.new(range: ExponentRange, scale: i32) -> Channel { Channel { range, scale } }
+
+// Adds a reading to the totals, and returns its value in the channel's units. A reading that's
+// refused changes nothing.
+export fn Channel.record(edit self, reading: Reading) -> Int fails Refusal {
+  if not @range.lowest <= reading.exponent <= @range.highest { fail :exponent_out_of_range }
+
+  units = reading.to_scale(@scale) catch misfit {
+    match misfit {
+      :too_large => fail :too_large
+      :too_precise => fail :too_precise
+    }
+  }
+
+  @count = @count.checked_add(1) else fail :channel_full
+  @sum += units
+  units
+}
+
+// Returns the exact sum of the accepted readings, and how many there are.
+export fn Channel.totals(self) -> Totals { Totals { sum: @sum, count: @count, scale: @scale } }
