@@ -1,0 +1,77 @@
+//! Calls the built library the way a gateway does.
+use std::{sync::Mutex, thread};
+use stet_rescale::{stet, Channel, ExponentRange, Misfit, Reading, Refusal, Totals};
+
+/// Counts in thousandths, and takes exponents from -4 to 2.
+fn milli_channel() -> Channel {
+    Channel::new(&ExponentRange { lowest: -4, highest: 2 }, -3).unwrap()
+}
+
+fn record(channel: &mut Channel, mantissa: i64, exponent: i32) -> Result<i64, Refusal> {
+    channel.record(&Reading { mantissa, exponent }).map_err(|error| match error {
+        stet::Error::Failed(refusal) => refusal,
+        other => panic!("the call broke: {other}"),
+    })
+}
+
+#[test]
+fn a_reading_goes_to_a_finer_scale_and_back() {
+    let fine = Reading { mantissa: -12, exponent: -1 }.to_scale(-6).unwrap();
+    assert_eq!(fine, -1_200_000);
+
+    let reading = Reading { mantissa: fine, exponent: -6 };
+    assert_eq!(reading.to_scale(-1).unwrap(), -12);
+    assert!(matches!(reading.to_scale(0), Err(stet::Error::Failed(Misfit::TooPrecise))));
+    assert!(matches!(reading.to_scale(i32::MIN), Err(stet::Error::Failed(Misfit::TooLarge))));
+}
+
+#[test]
+fn each_refusal_arrives_as_its_own_case_and_changes_nothing() {
+    let mut channel = milli_channel();
+    assert_eq!(record(&mut channel, 12, -1), Ok(1200));
+    assert_eq!(record(&mut channel, 1, i32::MAX), Err(Refusal::ExponentOutOfRange));
+    assert_eq!(record(&mut channel, i64::MIN, -2), Err(Refusal::TooLarge));
+    assert_eq!(record(&mut channel, 15, -4), Err(Refusal::TooPrecise));
+    assert_eq!(channel.totals().unwrap(), Totals { sum: 1200, count: 1, scale: -3 });
+}
+
+#[test]
+fn a_backward_range_is_rejected() {
+    let error = Channel::new(&ExponentRange { lowest: 1, highest: 0 }, 0).unwrap_err();
+    assert_eq!(error.kind, stet::ErrorKind::InvalidArgument);
+}
+
+#[test]
+fn a_million_of_the_largest_readings_add_up_exactly() {
+    for mantissa in [i64::MAX, i64::MIN] {
+        let mut channel = milli_channel();
+        for _ in 0..1_000_000 {
+            assert_eq!(record(&mut channel, mantissa, -3), Ok(mantissa));
+        }
+
+        let sum = i128::from(mantissa) * 1_000_000;
+        assert_eq!(channel.totals().unwrap(), Totals { sum, count: 1_000_000, scale: -3 });
+    }
+}
+
+#[test]
+fn threads_keep_their_own_channels_apart_and_can_share_another() {
+    let shared = &Mutex::new(milli_channel());
+    thread::scope(|scope| {
+        for tenths in 1..=4 {
+            scope.spawn(move || {
+                let mut own = milli_channel();
+                for _ in 0..10_000 {
+                    record(&mut own, tenths, -1).unwrap();
+                    record(&mut shared.lock().unwrap(), tenths, -1).unwrap();
+                }
+
+                let sum = i128::from(tenths) * 1_000_000;
+                assert_eq!(own.totals().unwrap(), Totals { sum, count: 10_000, scale: -3 });
+            });
+        }
+    });
+
+    let totals = shared.lock().unwrap().totals().unwrap();
+    assert_eq!(totals, Totals { sum: 10_000_000, count: 40_000, scale: -3 });
+}

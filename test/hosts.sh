@@ -1,0 +1,15 @@
+#!/bin/sh
+# Builds the library for Rust, runs the Rust tests, and checks what the demo gateway prints.
+set -eu
+
+stet build --lib rust rescale.stet -o dist/rust
+cargo test --offline --quiet --manifest-path hosts/rust/Cargo.toml
+cargo run --offline --quiet --manifest-path hosts/rust/Cargo.toml > dist/gateway.txt
+
+diff - dist/gateway.txt <<'END'
+volts: left out 12345e-4: the reading would have to be rounded to fit the channel's scale
+volts: left out 7e3: the exponent is outside the channel's declared range
+watt-hours: left out 10000000000e6: the reading is too large for the channel's scale
+volts: 3 readings, 2400e-3 in all
+watt-hours: 2 readings, 17000000000000000000e-3 in all
+END
