@@ -8,6 +8,14 @@ import ./reading { Reading }
 // The exponents that a channel's driver may report, including both ends.
 pub data ExponentRange { lowest: i32, highest: i32 } where lowest <= highest
 
+// A sensor's driver, for a gateway that would rather have `Channel.poll` fetch each reading.
+pub port Driver {
+  // Returns the sensor's present reading, whose exponent has to be in `range`. It mustn't consume
+  // the reading or change anything else, since only then does a bad answer leave the channel open.
+  read(range: ExponentRange) readonly -> Reading
+    guarded claim range.lowest <= result.exponent <= range.highest
+}
+
 // What a channel has accepted so far: `count` readings, worth `sum` × 10^`scale` in all.
 pub data Totals { sum: i128, count: Int, scale: i32 }
 
@@ -54,6 +62,14 @@ export fn Channel.record(edit self, reading: Reading) -> Int fails Refusal {
   @count = @count.checked_add(1) else fail :channel_full
   @sum += units
   units
+}
+
+// Asks the driver for one reading, and records it. If the driver fails, or answers with an exponent
+// that's out of range, the call is aborted, and the channel stays open with its totals unchanged.
+export fn Channel.poll(edit self) -> Int fails Refusal {
+  // An abort after a write would close the channel, so the driver has to be asked first.
+  reading = Driver.read(@range)
+  @record(reading)
 }
 
 // Returns the exact sum of the accepted readings, and how many there are.

@@ -49,6 +49,28 @@ test "the last reading that can be counted fits the sum, and the next is refused
   expect channel.totals() == Totals { sum: i128(mantissa) * most, count: most, scale: -3 }
 }
 
+type SteadyDriver { value: Reading }
+
+SteadyDriver is Driver {
+  fn read(self, _range: ExponentRange) -> Reading { @value }
+}
+
+test "each poll records one reading from the driver"
+    with Driver = SteadyDriver { value: reading_of(12, -1) } {
+  var channel = milli_channel()
+  expect channel.poll() == 1200
+  expect Driver.read.calls.size == 1
+  expect Driver.read.calls[0].args.range == ExponentRange { lowest: -4, highest: 2 }
+
+  Driver.read.answer_next(reading_of(15, -4))
+  expect channel.poll() fails :too_precise
+  Driver.read.answer_next(reading_of(Int.max_value(), 2))
+  expect channel.poll() fails :too_large
+
+  expect channel.poll() == 1200
+  expect channel.totals() == Totals { sum: 2400, count: 2, scale: -3 }
+}
+
 // With few exponents, generated readings often land on each side of a range and a scale.
 type Nearby = i32 where -5 <= it <= 5
 

@@ -1,6 +1,6 @@
 //! Calls the built library the way a gateway does.
 use std::{sync::Mutex, thread};
-use stet_rescale::{stet, Channel, ExponentRange, Misfit, Reading, Refusal, Totals};
+use stet_rescale::{stet, Channel, Driver, ExponentRange, Misfit, Reading, Refusal, Totals};
 
 /// Counts in thousandths, and takes exponents from -4 to 2.
 fn milli_channel() -> Channel {
@@ -74,4 +74,43 @@ fn threads_keep_their_own_channels_apart_and_can_share_another() {
 
     let totals = shared.lock().unwrap().totals().unwrap();
     assert_eq!(totals, Totals { sum: 10_000_000, count: 40_000, scale: -3 });
+}
+
+/// Always reports the same mantissa and exponent, or fails if it has none.
+struct Sensor(Option<(i64, i32)>);
+
+impl Driver for Sensor {
+    fn read(&self, _range: ExponentRange) -> Result<Reading, stet::BoxError> {
+        let (mantissa, exponent) = self.0.ok_or("the sensor is unplugged")?;
+        Ok(Reading { mantissa, exponent })
+    }
+}
+
+#[test]
+fn a_poll_takes_both_ends_of_the_range_and_reports_a_misfit() {
+    let mut channel = milli_channel();
+    assert_eq!(channel.poll(&Sensor(Some((10, -4)))).unwrap(), 1);
+    assert_eq!(channel.poll(&Sensor(Some((1, 2)))).unwrap(), 100_000);
+
+    let misfit = channel.poll(&Sensor(Some((i64::MAX, 2))));
+    assert!(matches!(misfit, Err(stet::Error::Failed(Refusal::TooLarge))));
+    assert_eq!(channel.totals().unwrap(), Totals { sum: 100_001, count: 2, scale: -3 });
+}
+
+#[test]
+fn a_bad_driver_aborts_the_poll_but_the_totals_survive() {
+    for answer in [Some((100, -5)), Some((1, 3)), None] {
+        let mut channel = milli_channel();
+        assert_eq!(channel.poll(&Sensor(Some((12, -1)))).unwrap(), 1200);
+
+        let Err(stet::Error::Call(error)) = channel.poll(&Sensor(answer)) else {
+            panic!("{answer:?} should abort the call");
+        };
+        assert_eq!(error.kind, stet::ErrorKind::Aborted);
+        assert_eq!(error.cause.is_some(), answer.is_none());
+        assert!(!error.handles_closed);
+
+        assert_eq!(channel.poll(&Sensor(Some((1234, -3)))).unwrap(), 1234);
+        assert_eq!(channel.totals().unwrap(), Totals { sum: 2434, count: 2, scale: -3 });
+    }
 }
