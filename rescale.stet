@@ -42,14 +42,59 @@ Refusal is Shown {
 }
 
 // One sensor's running totals.
-pub type Channel { range: ExponentRange, scale: i32, sum: i128 = 0, count: Int = 0 }
+pub type Channel {
+  range: ExponentRange,
+  scale: i32,
+  sum: i128 = 0,
+  count: Int = 0,
+  // Every accepted reading, as it arrived. Only proofs see this, so it takes no memory.
+  accepted: ProofOnly<List<Reading>> = proof_only([]),
+}
+  // No reading from outside the declared range is ever counted.
+  claim every reading in @accepted { @range.lowest <= reading.exponent <= @range.highest }
+  // The totals never drift from the readings that were accepted.
+  claim is_exact_sum(@sum, @scale, @accepted, min(@scale, @range.lowest))
+  claim @count == @accepted.size
+  // This is why the sum can't overflow while the count has room.
+  claim @count * Int.min_value() <= @sum <= @count * Int.max_value()
+  // A channel keeps the range and the scale that it was given.
+  claim every method { @range == old @range and @scale == old @scale }
+
+// Whether `sum` × 10^`scale` is exactly the sum of the readings. Both sides are counted in units of
+// 10^`finest`, which has to be at or below every exponent, so that nothing needs dividing.
+spec fn is_exact_sum(sum: Int, scale: Int, readings: [Reading], finest: Int) -> Bool {
+  sum * Int(10).power(scale - finest)
+    == readings.sum(reading => reading.mantissa * Int(10).power(reading.exponent - finest))
+}
 
 // Starts an empty channel that counts in units of 10^`scale`. The scale needn't be in the range.
-export fn Channel.new(range: ExponentRange, scale: i32) -> Channel { Channel { range, scale } }
+export fn Channel.new(range: ExponentRange, scale: i32) -> Channel {
+  claim result.range == range and result.scale == scale and result.accepted.is_empty()
+
+  Channel { range, scale }
+}
 
 // Adds a reading to the totals, and returns its value in the channel's units. A reading that's
 // refused changes nothing.
 export fn Channel.record(edit self, reading: Reading) -> Int fails Refusal {
+  claim if not @range.lowest <= reading.exponent <= @range.highest {
+    fails :exponent_out_of_range
+  } else if reading.is_too_large(@scale) {
+    fails :too_large
+  } else if reading.is_too_precise(@scale) {
+    fails :too_precise
+  } else if old @count == Int.max_value() {
+    fails :channel_full
+  } else {
+    succeeds and reading.is_worth(result, @scale)
+  }
+
+  claim if succeeds {
+    @accepted == old @accepted + [reading] and @sum == old @sum + result
+  }
+
+  claim if fails { identical(self, old self) }
+
   if not @range.lowest <= reading.exponent <= @range.highest { fail :exponent_out_of_range }
 
   units = reading.to_scale(@scale) catch misfit {
@@ -60,17 +105,60 @@ export fn Channel.record(edit self, reading: Reading) -> Int fails Refusal {
   }
 
   @count = @count.checked_add(1) else fail :channel_full
+  proof stays_exact(@sum, @scale, @accepted, min(@scale, @range.lowest), reading, units)
   @sum += units
+  @accepted = proof_only(@accepted + [reading])
   units
 }
 
 // Asks the driver for one reading, and records it. If the driver fails, or answers with an exponent
 // that's out of range, the call is aborted, and the channel stays open with its totals unchanged.
 export fn Channel.poll(edit self) -> Int fails Refusal {
+  claim Driver.read.calls.size == 1
+
+  claim every Driver.read(_) returned answer {
+    if answer.is_too_large(@scale)
+        or answer.is_too_precise(@scale)
+        or old @count == Int.max_value() {
+      fails and identical(self, old self)
+    } else {
+      succeeds and answer.is_worth(result, @scale) and @accepted == old @accepted + [answer]
+    }
+  }
+
   // An abort after a write would close the channel, so the driver has to be asked first.
   reading = Driver.read(@range)
   @record(reading)
 }
 
 // Returns the exact sum of the accepted readings, and how many there are.
-export fn Channel.totals(self) -> Totals { Totals { sum: @sum, count: @count, scale: @scale } }
+export fn Channel.totals(self) -> Totals {
+  claim result.scale == @scale and result.count == @accepted.size
+  claim is_exact_sum(result.sum, result.scale, @accepted, min(@scale, @range.lowest))
+
+  Totals { sum: @sum, count: @count, scale: @scale }
+}
+
+// Adding a reading's units to an exact sum gives an exact sum again.
+proof fn stays_exact(
+  sum: Int,
+  scale: Int,
+  readings: [Reading],
+  finest: Int,
+  reading: Reading,
+  units: Int,
+) {
+  require finest <= scale, finest <= reading.exponent
+  require is_exact_sum(sum, scale, readings, finest), reading.is_worth(units, scale)
+
+  claim is_exact_sum(sum + units, scale, readings + [reading], finest)
+
+  if reading.exponent >= scale {
+    power_of_sum(10, reading.exponent - scale, scale - finest)
+  } else {
+    power_of_sum(10, scale - reading.exponent, reading.exponent - finest)
+  }
+
+  prove units * Int(10).power(scale - finest)
+    == reading.mantissa * Int(10).power(reading.exponent - finest)
+}
