@@ -10,8 +10,9 @@ pub data ExponentRange { lowest: i32, highest: i32 } where lowest <= highest
 
 // A sensor's driver, for a gateway that would rather have `Channel.poll` fetch each reading.
 pub port Driver {
-  // Returns the sensor's present reading, whose exponent has to be in `range`. It mustn't consume
-  // the reading or change anything else, since only then does a bad answer leave the channel open.
+  // Returns the sensor's present reading, whose exponent has to be in `range`. It shouldn't consume
+  // the reading. This has to stay `readonly`, or a bad answer would close the channel and lose its
+  // totals.
   read(range: ExponentRange) readonly -> Reading
     guarded claim range.lowest <= result.exponent <= range.highest
 }
@@ -159,6 +160,7 @@ proof fn stays_exact(
     power_of_sum(10, scale - reading.exponent, reading.exponent - finest)
   }
 
+  // Both sides of the sum grow by the same amount.
   prove units * Int(10).power(scale - finest)
     == reading.mantissa * Int(10).power(reading.exponent - finest)
 }
