@@ -13,3 +13,10 @@
 4. A channel's total is the exact sum of the readings that it accepted, and its count is how many.
 5. Rescaling to a finer scale and back returns the original value.
 6. A reading that's in range and fits the scale is never turned away while the count has room.
+
+## Other rules
+- A reading with more than one fault is refused for the first of these: its exponent, then its size
+  or precision, then a full channel. So a zero with an out-of-range exponent is refused.
+- Zero fits every scale, and counts as a reading.
+- A channel's scale may lie outside its exponent range. Neither can be changed later.
+- A channel doesn't count its refusals. Each is reported once, to the call that made it.

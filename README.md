@@ -1,4 +1,76 @@
 # rescale
 
 Rescales sensor readings with mixed decimal exponents to one fixed point, and keeps exact totals.
-It's a Stet library that a Rust gateway calls.
+It's a Stet library that a Rust gateway calls. A reading that can't be represented is reported, and
+is never rounded.
+
+## Build and run
+Build the crate, and then run the demo gateway in hosts/rust:
+
+    stet release rescale.stet --lib rust -o dist/rust
+    cargo run --manifest-path hosts/rust/Cargo.toml
+
+To use it in your own program, add `stet_rescale = { path = "dist/rust" }` to its dependencies, with
+the path from your Cargo.toml. The crate needs Rust's standard library, and is for the machine that
+built it unless you add `--target`.
+
+```rust
+use stet_rescale::{stet, Channel, ExponentRange, Reading, Refusal};
+
+fn main() -> Result<(), Box<dyn std::error::Error>> {
+    // The driver may report exponents from -4 to 0, and the totals are in thousandths.
+    let mut volts = Channel::new(&ExponentRange { lowest: -4, highest: 0 }, -3)?;
+    assert_eq!(volts.record(&Reading { mantissa: 1234, exponent: -3 })?, 1234);
+    assert_eq!(volts.record(&Reading { mantissa: 12, exponent: -1 })?, 1200);
+
+    // 1.2345 isn't a whole number of thousandths, so it's reported and left out.
+    let refused = volts.record(&Reading { mantissa: 12345, exponent: -4 });
+    assert!(matches!(refused, Err(stet::Error::Failed(Refusal::TooPrecise))));
+
+    let totals = volts.totals()?;
+    assert_eq!((totals.sum, totals.count, totals.scale), (2434, 2, -3));
+    Ok(())
+}
+```
+
+## The calls
+Make one `Channel` for each sensor. A mantissa and a rescaled value are `i64`, an exponent and a
+scale are `i32`, and a sum is `i128`.
+
+| Call | What it does |
+|-|-|
+| `Channel::new(&range, scale)` | Starts an empty channel that counts in units of 10^`scale`. |
+| `channel.record(&reading)` | Adds a reading to the totals, and returns it in the channel's units. |
+| `channel.poll(&driver)` | Asks your `Driver` for one reading, and records it. |
+| `channel.totals()` | Returns the sum, the count and the scale. |
+| `reading.to_scale(scale)` | Rescales one reading with no channel, or fails with a `Misfit`. |
+
+| `Refusal` | When |
+|-|-|
+| `ExponentOutOfRange` | The exponent is outside the channel's range, which includes both ends. |
+| `TooLarge` | The rescaled value doesn't fit an `i64`. |
+| `TooPrecise` | The reading has nonzero digits below the channel's unit. |
+| `ChannelFull` | The channel has already counted 2^63 - 1 readings. |
+
+Use `record` if your driver delivers readings or queues them. `poll` suits a sensor whose present
+value you sample, and each poll counts as a new reading. There, a driver error or an out-of-range
+exponent comes back as `stet::Error::Call`, of kind `Aborted`, and the channel keeps its totals.
+
+## What's proved
+- Rescaling gives exactly the reading's value. It's refused only when no `i64` has that value, and
+  the refusal says whether the reading is too large or too precise.
+- Rescaling to a finer scale and back returns the original, unless the first step reports the
+  reading as too large.
+- A channel's sum is the exact sum of the readings that it accepted, and its count is how many.
+- A channel never counts a reading whose exponent is out of range. It accepts every other reading
+  that fits its scale, until it's full.
+- A refused reading changes nothing.
+- No sum or product overflows, and nothing in the library panics, unless memory runs out or the
+  driver is at fault.
+
+**Checked at run time:** each exponent as it arrives, and that a new channel's range isn't backward.
+
+**Only tested:** that a channel keeps its totals after a poll is aborted, the passing of values to
+and from Rust, calls from several threads, the wording of errors, and the demo. test/hosts.sh runs
+the Rust tests. The Stet tests also compare the library with a model that moves a decimal point
+through a string of digits.
