@@ -17,6 +17,9 @@ pub port Driver {
     guarded claim range.lowest <= result.exponent <= range.highest
 }
 
+// No other export may ask the driver, since the claims on `Channel.poll` wouldn't cover it.
+claim never uses Driver.read except [Channel.poll]
+
 // What a channel has accepted so far: `count` readings, worth `sum` × 10^`scale` in all.
 pub data Totals { sum: i128, count: Int, scale: i32 }
 
@@ -117,15 +120,23 @@ export fn Channel.record(edit self, reading: Reading) -> Int fails Refusal {
 export fn Channel.poll(edit self) -> Int fails Refusal {
   claim Driver.read.calls.size == 1
 
+  // The answer's guard tests the range that the driver is given, so a narrower one would turn good
+  // readings away.
+  claim before Driver.read(range) { range == old @range }
+
   claim every Driver.read(_) returned answer {
-    if answer.is_too_large(@scale)
-        or answer.is_too_precise(@scale)
-        or old @count == Int.max_value() {
-      fails and identical(self, old self)
+    if answer.is_too_large(@scale) {
+      fails :too_large
+    } else if answer.is_too_precise(@scale) {
+      fails :too_precise
+    } else if old @count == Int.max_value() {
+      fails :channel_full
     } else {
       succeeds and answer.is_worth(result, @scale) and @accepted == old @accepted + [answer]
     }
   }
+
+  claim if fails { identical(self, old self) }
 
   // An abort after a write would close the channel, so the driver has to be asked first.
   reading = Driver.read(@range)

@@ -71,6 +71,20 @@ test "each poll records one reading from the driver"
   expect channel.totals() == Totals { sum: 2400, count: 2, scale: -3 }
 }
 
+test "a full channel refuses a poll, but reports a misfit first"
+    with Driver = SteadyDriver { value: reading_of(12, -1) } {
+  most = Int.max_value()
+  var channel = Channel { ..milli_channel(), sum: 7, count: most }
+  expect channel.poll() fails :channel_full
+
+  Driver.read.answer_next(reading_of(15, -4))
+  expect channel.poll() fails :too_precise
+  Driver.read.answer_next(reading_of(most, 2))
+  expect channel.poll() fails :too_large
+
+  expect channel.totals() == Totals { sum: 7, count: most, scale: -3 }
+}
+
 // With few exponents, generated readings often land on each side of a range and a scale.
 type Nearby = i32 where -5 <= it <= 5
 
