@@ -63,6 +63,13 @@ pub type Channel {
   claim @count * Int.min_value() <= @sum <= @count * Int.max_value()
   // A channel keeps the range and the scale that it was given.
   claim every method { @range == old @range and @scale == old @scale }
+  // A reading that has been accepted is never dropped or altered, so it's never lost from a bill.
+  claim every method { begins_with(@accepted, old @accepted) }
+
+// Whether `readings` has all of `earlier` at its front, in the same order.
+spec fn begins_with(readings: [Reading], earlier: [Reading]) -> Bool {
+  earlier.size <= readings.size and readings[..earlier.size] == earlier
+}
 
 // Whether `sum` × 10^`scale` is exactly the sum of the readings. Both sides are counted in units of
 // 10^`finest`, which has to be at or below every exponent, so that nothing needs dividing.
