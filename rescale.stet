@@ -106,6 +106,12 @@ export fn Channel.record(edit self, reading: Reading) -> Int fails Refusal {
 
   claim if fails { identical(self, old self) }
 
+  // Running out of memory here could close the channel, and lose its totals.
+  claim never allocates
+
+  // A call that hung on some reading would meet all the claims above.
+  claim terminates
+
   if not @range.lowest <= reading.exponent <= @range.highest { fail :exponent_out_of_range }
 
   units = reading.to_scale(@scale) catch misfit {
