@@ -8,7 +8,11 @@ pub fn move_point(mantissa: Int, exponent: Int, scale: Int) -> Outcome {
   if mantissa == 0 { return :units(0) }
 
   var digits = "{mantissa}"
-  for _ in scale..exponent { digits.push('0') }
+  for _ in scale..exponent {
+    digits.push('0')
+    if digits.to_int() is none { return :too_large }  // There may be billions of zeros to go.
+  }
+
   for _ in exponent..scale {
     if not digits.ends_with("0") { return :too_precise }
     _ = digits.pop()

@@ -85,6 +85,40 @@ test "a full channel refuses a poll, but reports a misfit first"
   expect channel.totals() == Totals { sum: 7, count: most, scale: -3 }
 }
 
+test "a channel at either end of i32 counts as it would anywhere else" {
+  lowest = each(i32.min_value(), i32.max_value() - 2)
+  (scale, highest) = (lowest + 1, lowest + 2)
+  var channel = Channel.new(ExponentRange { lowest, highest }, scale)
+  expect channel.record(reading_of(-340, lowest)) == -34
+  expect channel.record(reading_of(5, scale)) == 5
+  expect channel.record(reading_of(12, highest)) == 120
+  expect channel.record(reading_of(15, lowest)) fails :too_precise
+  expect channel.record(reading_of(Int.max_value(), highest)) fails :too_large
+
+  // With wrapping arithmetic, the other end of i32 would look like a neighbor of this range.
+  outside = if lowest < 0 { (highest + 1, i32.max_value()) } else { (lowest - 1, i32.min_value()) }
+  expect channel.record(reading_of(0, outside.0)) fails :exponent_out_of_range
+  expect channel.record(reading_of(0, outside.1)) fails :exponent_out_of_range
+  expect channel.totals() == Totals { sum: 91, count: 3, scale }
+}
+
+test "the widest range takes any exponent, but only zero fits from the far end" {
+  (lowest, highest) = (i32.min_value(), i32.max_value())
+  mantissa = each(1, -10, Int.max_value(), Int.min_value())
+
+  var finest = Channel.new(ExponentRange { lowest, highest }, lowest)
+  expect finest.record(reading_of(mantissa, highest)) fails :too_large
+  expect finest.record(reading_of(0, highest)) == 0
+  expect finest.record(reading_of(mantissa, lowest)) == mantissa
+  expect finest.totals() == Totals { sum: mantissa, count: 2, scale: lowest }
+
+  var coarsest = Channel.new(ExponentRange { lowest, highest }, highest)
+  expect coarsest.record(reading_of(mantissa, lowest)) fails :too_precise
+  expect coarsest.record(reading_of(0, lowest)) == 0
+  expect coarsest.record(reading_of(mantissa, highest)) == mantissa
+  expect coarsest.totals() == Totals { sum: mantissa, count: 2, scale: highest }
+}
+
 // With few exponents, generated readings often land on each side of a range and a scale.
 type Nearby = i32 where -5 <= it <= 5
 
@@ -93,14 +127,41 @@ test "a channel agrees with a plain list of what it should accept" (
   scale: Nearby,
   readings: List<(Int, Nearby)>,
 ) {
+  expect_plain_totals(ends, scale, readings.map(((mantissa, at)) => reading_of(mantissa, at)))
+}
+
+// An exponent that's at most three from an end of i32.
+type Extreme = above_min(Gap) | below_max(Gap)
+type Gap = i32 where 0 <= it <= 3
+
+fn Extreme.exponent(self) -> i32 {
+  match self {
+    :above_min(gap) => i32.min_value() + gap
+    :below_max(gap) => i32.max_value() - gap
+  }
+}
+
+test "a channel near the ends of i32 agrees with a plain list" (
+  ends: (Extreme, Extreme),
+  scale: Extreme,
+  readings: List<(Int, Extreme)>,
+) {
+  expect_plain_totals(
+    (ends.0.exponent(), ends.1.exponent()),
+    scale.exponent(),
+    readings.map(((mantissa, at)) => reading_of(mantissa, at.exponent())),
+  )
+}
+
+// Gives the readings to a new channel, and compares each answer and each total with the model's.
+fn expect_plain_totals(ends: (i32, i32), scale: i32, readings: [Reading]) {
   (lowest, highest) = (min(ends.0, ends.1), max(ends.0, ends.1))
   var channel = Channel.new(ExponentRange { lowest, highest }, scale), kept = List<i128>()
-  for (mantissa, exponent) in readings {
-    next = reading_of(mantissa, exponent)
-    if exponent < lowest or exponent > highest {
+  for next in readings {
+    if next.exponent < lowest or next.exponent > highest {
       expect channel.record(next) fails :exponent_out_of_range
     } else {
-      match model.move_point(mantissa, exponent, scale) {
+      match model.move_point(next.mantissa, next.exponent, scale) {
         :too_large => expect channel.record(next) fails :too_large
         :too_precise => expect channel.record(next) fails :too_precise
         :units(units) => {
