@@ -56,6 +56,10 @@ Use `record` if your driver delivers readings or queues them. `poll` suits a sen
 value you sample, and each poll counts as a new reading. There, a driver error or an out-of-range
 exponent comes back as `stet::Error::Call`, of kind `Aborted`, and the channel keeps its totals.
 
+If your driver panics during a poll, the panic unwinds to the caller of `poll`. Nothing is counted,
+and the channel keeps its totals and stays usable, even inside a `Mutex` that the panic poisoned. A
+gateway that's built with `panic = "abort"` ends there instead, and loses its totals.
+
 ## What's proved
 - Rescaling gives exactly the reading's value. It's refused only when no `i64` has that value, and
   the refusal says whether the reading is too large or too precise.

@@ -1,5 +1,7 @@
 //! Calls the built library the way a gateway does.
-use std::{sync::Mutex, thread};
+use std::panic::{catch_unwind, AssertUnwindSafe};
+use std::sync::{Mutex, PoisonError};
+use std::thread;
 use stet_rescale::{stet, Channel, Driver, ExponentRange, Misfit, Reading, Refusal, Totals};
 
 /// Counts in thousandths, and takes exponents from -4 to 2.
@@ -113,4 +115,55 @@ fn a_bad_driver_aborts_the_poll_but_the_totals_survive() {
         assert_eq!(channel.poll(&Sensor(Some((1234, -3)))).unwrap(), 1234);
         assert_eq!(channel.totals().unwrap(), Totals { sum: 2434, count: 2, scale: -3 });
     }
+}
+
+/// Panics whenever it's read.
+struct BuggySensor;
+
+impl Driver for BuggySensor {
+    fn read(&self, _range: ExponentRange) -> Result<Reading, stet::BoxError> {
+        panic!("the driver has a bug")
+    }
+}
+
+#[test]
+fn a_panicking_driver_unwinds_to_the_caller_and_the_channel_carries_on() {
+    let mut channel = milli_channel();
+    for round in 0..3 {
+        let panic = catch_unwind(AssertUnwindSafe(|| channel.poll(&BuggySensor))).unwrap_err();
+        assert_eq!(panic.downcast_ref::<&str>(), Some(&"the driver has a bug"));
+
+        let kept = Totals { sum: 2434 * i128::from(round), count: 2 * round, scale: -3 };
+        assert_eq!(channel.totals().unwrap(), kept);
+        assert_eq!(channel.poll(&Sensor(Some((12, -1)))).unwrap(), 1200);
+        assert_eq!(record(&mut channel, 1234, -3), Ok(1234));
+    }
+    assert_eq!(channel.totals().unwrap(), Totals { sum: 7302, count: 6, scale: -3 });
+}
+
+#[test]
+fn a_thread_that_dies_in_a_poll_costs_the_others_no_readings() {
+    let shared = Mutex::new(milli_channel());
+
+    // The panic poisons the Mutex, though the channel inside it is sound.
+    let lock = || shared.lock().unwrap_or_else(PoisonError::into_inner);
+    let poll_often = || {
+        for _ in 0..10_000 {
+            assert_eq!(lock().poll(&Sensor(Some((12, -1)))).unwrap(), 1200);
+        }
+    };
+
+    thread::scope(|scope| {
+        let doomed = scope.spawn(|| {
+            poll_often();
+            lock().poll(&BuggySensor)
+        });
+        scope.spawn(poll_often);
+        scope.spawn(poll_often);
+        assert!(doomed.join().is_err());
+        poll_often();
+    });
+
+    assert!(shared.is_poisoned());
+    assert_eq!(lock().totals().unwrap(), Totals { sum: 48_000_000, count: 40_000, scale: -3 });
 }
