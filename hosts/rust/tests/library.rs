@@ -117,6 +117,56 @@ fn a_bad_driver_aborts_the_poll_but_the_totals_survive() {
     }
 }
 
+/// Checks that it's given the range that it expects, and reports 7 with the given exponent.
+struct RangedSensor {
+    range: (i32, i32),
+    exponent: i32,
+}
+
+impl Driver for RangedSensor {
+    fn read(&self, range: ExponentRange) -> Result<Reading, stet::BoxError> {
+        assert_eq!((range.lowest, range.highest), self.range);
+        Ok(Reading { mantissa: 7, exponent: self.exponent })
+    }
+}
+
+#[test]
+fn the_widest_range_reaches_the_driver_and_both_its_ends_come_back() {
+    let (lowest, highest) = (i32::MIN, i32::MAX);
+    let sensor = |exponent| RangedSensor { range: (lowest, highest), exponent };
+    for (scale, far, why) in
+        [(lowest, highest, Refusal::TooLarge), (highest, lowest, Refusal::TooPrecise)]
+    {
+        let mut channel = Channel::new(&ExponentRange { lowest, highest }, scale).unwrap();
+        assert_eq!(channel.poll(&sensor(scale)).unwrap(), 7);
+
+        let misfit = channel.poll(&sensor(far));
+        assert!(matches!(misfit, Err(stet::Error::Failed(refusal)) if refusal == why));
+        assert_eq!(channel.totals().unwrap(), Totals { sum: 7, count: 1, scale });
+    }
+}
+
+#[test]
+fn a_range_of_one_exponent_at_an_end_of_i32_takes_no_other() {
+    for only in [i32::MIN, i32::MAX] {
+        let sensor = |exponent| RangedSensor { range: (only, only), exponent };
+        let range = ExponentRange { lowest: only, highest: only };
+        let mut channel = Channel::new(&range, only).unwrap();
+        for other in [only.wrapping_sub(1), only.wrapping_add(1), 0] {
+            assert_eq!(record(&mut channel, 7, other), Err(Refusal::ExponentOutOfRange));
+
+            let Err(stet::Error::Call(error)) = channel.poll(&sensor(other)) else {
+                panic!("exponent {other} should abort the call");
+            };
+            assert_eq!(error.kind, stet::ErrorKind::Aborted);
+        }
+
+        assert_eq!(record(&mut channel, 5, only), Ok(5));
+        assert_eq!(channel.poll(&sensor(only)).unwrap(), 7);
+        assert_eq!(channel.totals().unwrap(), Totals { sum: 12, count: 2, scale: only });
+    }
+}
+
 /// Panics whenever it's read.
 struct BuggySensor;
 
