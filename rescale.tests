@@ -49,6 +49,15 @@ test "the last reading that can be counted fits the sum, and the next is refused
   expect channel.totals() == Totals { sum: i128(mantissa) * most, count: most, scale: -3 }
 }
 
+test "each refusal says what went wrong" {
+  expect Refusal.all.map(refusal => refusal.text()) == [
+    "the exponent is outside the channel's declared range",
+    "the reading is too large for the channel's scale",
+    "the reading would have to be rounded to fit the channel's scale",
+    "the channel can't count any more readings",
+  ]
+}
+
 type SteadyDriver { value: Reading }
 
 SteadyDriver is Driver {
