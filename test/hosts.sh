@@ -1,8 +1,9 @@
 #!/bin/sh
-# Builds the library for Rust, runs the Rust tests, and checks what the demo gateway prints.
+# Releases the library for Rust, runs the Rust tests, and checks what the demo gateway prints.
 set -eu
 
-stet build --lib rust rescale.stet -o dist/rust
+# A gateway ships the release, which is optimized and trusts the proofs in place of its guards.
+stet release rescale.stet --lib rust --no-tests -o dist/rust
 cargo test --offline --quiet --manifest-path hosts/rust/Cargo.toml
 cargo run --offline --quiet --manifest-path hosts/rust/Cargo.toml > dist/gateway.txt
 
