@@ -13,6 +13,8 @@
 4. A channel's total is the exact sum of the readings that it accepted, and its count is how many.
 5. Rescaling to a finer scale and back returns the original value.
 6. A reading that's in range and fits the scale is never turned away while the count has room.
+7. A driver that fails, panics or answers out of range never costs a channel its totals, as long as
+   the gateway's process lives.
 
 ## Other rules
 - A reading with more than one fault is refused for the first of these: its exponent, then its size

@@ -66,15 +66,31 @@ gateway that's built with `panic = "abort"` ends there instead, and loses its to
 - Rescaling to a finer scale and back returns the original, unless the first step reports the
   reading as too large.
 - A channel's sum is the exact sum of the readings that it accepted, and its count is how many.
-- A channel never counts a reading whose exponent is out of range. It accepts every other reading
-  that fits its scale, until it's full.
+- No call on a channel drops a reading that it has accepted, or changes its range or its scale.
+- A channel never counts a reading whose exponent is out of range. `record` accepts every other
+  reading that fits its scale, until the channel is full, and each refusal gives the right reason.
+- A poll that isn't aborted has asked the driver exactly once, and has accepted the answer or
+  refused it for the same reason that `record` would. The driver is always given the channel's own
+  range, and no other call asks it.
 - A refused reading changes nothing.
+- `record` always ends, and never allocates memory.
 - No sum or product overflows, and nothing in the library panics, unless memory runs out or the
   driver is at fault.
 
+**Where the proofs stop:** they cover the Stet code, and not the driver or the generated code that
+passes values to and from Rust. They don't say what becomes of a channel when a poll is cut short by
+a driver's error, its panic or an out-of-range answer.
+
 **Checked at run time:** each exponent as it arrives, and that a new channel's range isn't backward.
 
-**Only tested:** that a channel keeps its totals after a poll is aborted, the passing of values to
-and from Rust, calls from several threads, the wording of errors, and the demo. test/hosts.sh runs
-the Rust tests. The Stet tests also compare the library with a model that moves a decimal point
-through a string of digits.
+**Only tested:**
+- A channel keeps its totals and stays usable after a poll is aborted or its driver panics.
+- The run-time checks turn away no more than they should. A poll takes both ends of the range, and a
+  range may be a single exponent or all of `i32`.
+- Values pass to and from Rust unchanged, up to the ends of `i32` and `i64`. A full channel is out
+  of a Rust test's reach, so `ChannelFull` is only tried in Stet.
+- Calls from several threads, the wording of errors, and the demo.
+
+test/hosts.sh runs the Rust tests against a release of the crate. The Stet tests also compare the
+library with a model that moves a decimal point through a string of digits, with ranges and scales
+near zero and near the ends of `i32`.
