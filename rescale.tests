@@ -162,24 +162,38 @@ test "a channel near the ends of i32 agrees with a plain list" (
   )
 }
 
-// Gives the readings to a new channel, and compares each answer and each total with the model's.
+// Gives the readings to two new channels, one by `record` and one by `poll`, and compares each
+// answer and each total with the model's.
 fn expect_plain_totals(ends: (i32, i32), scale: i32, readings: [Reading]) {
   (lowest, highest) = (min(ends.0, ends.1), max(ends.0, ends.1))
-  var channel = Channel.new(ExponentRange { lowest, highest }, scale), kept = List<i128>()
+  range = ExponentRange { lowest, highest }
+  var recorded = Channel.new(range, scale), polled = Channel.new(range, scale), kept = List<i128>()
   for next in readings {
     if next.exponent < lowest or next.exponent > highest {
-      expect channel.record(next) fails :exponent_out_of_range
+      // This would abort a poll, which only the Rust tests can watch.
+      expect recorded.record(next) fails :exponent_out_of_range
     } else {
-      match model.move_point(next.mantissa, next.exponent, scale) {
-        :too_large => expect channel.record(next) fails :too_large
-        :too_precise => expect channel.record(next) fails :too_precise
-        :units(units) => {
-          expect channel.record(next) == units
-          kept.push(units)
+      with Driver = SteadyDriver { value: next } {
+        match model.move_point(next.mantissa, next.exponent, scale) {
+          :too_large => {
+            expect recorded.record(next) fails :too_large
+            expect polled.poll() fails :too_large
+          }
+          :too_precise => {
+            expect recorded.record(next) fails :too_precise
+            expect polled.poll() fails :too_precise
+          }
+          :units(units) => {
+            expect recorded.record(next) == units
+            expect polled.poll() == units
+            kept.push(units)
+          }
         }
       }
     }
 
-    expect channel.totals() == Totals { sum: kept.sum(), count: kept.size, scale }
+    totals = Totals { sum: kept.sum(), count: kept.size, scale }
+    expect recorded.totals() == totals
+    expect polled.totals() == totals
   }
 }

@@ -100,6 +100,15 @@ fn a_poll_takes_both_ends_of_the_range_and_reports_a_misfit() {
 }
 
 #[test]
+fn a_poll_takes_zero_and_negative_readings_up_to_the_ends_of_i64() {
+    let mut channel = milli_channel();
+    for mantissa in [i64::MIN, -1234, 0, i64::MAX] {
+        assert_eq!(channel.poll(&Sensor(Some((mantissa, -3)))).unwrap(), mantissa);
+    }
+    assert_eq!(channel.totals().unwrap(), Totals { sum: -1235, count: 4, scale: -3 });
+}
+
+#[test]
 fn a_bad_driver_aborts_the_poll_but_the_totals_survive() {
     for answer in [Some((100, -5)), Some((1, 3)), None] {
         let mut channel = milli_channel();
