@@ -73,6 +73,8 @@ gateway that's built with `panic = "abort"` ends there instead, and loses its to
   refused it for the same reason that `record` would. The driver is always given the channel's own
   range, and no other call asks it.
 - A refused reading changes nothing.
+- The run-time checks turn away no more than they should. Any range that isn't backward opens a
+  channel at any scale, any answer in range gets through a poll, and no other call rejects its input.
 - `record` always ends, and never allocates memory.
 - No sum or product overflows, and nothing in the library panics, unless memory runs out or the
   driver is at fault.
@@ -85,8 +87,6 @@ a driver's error, its panic or an out-of-range answer.
 
 **Only tested:**
 - A channel keeps its totals and stays usable after a poll is aborted or its driver panics.
-- The run-time checks turn away no more than they should. A poll takes both ends of the range, and a
-  range may be a single exponent or all of `i32`.
 - Values pass to and from Rust unchanged, up to the ends of `i32` and `i64`. A full channel is out
   of a Rust test's reach, so `ChannelFull` is only tried in Stet.
 - Calls from several threads, the wording of errors, and the demo.
