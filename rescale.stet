@@ -3,6 +3,9 @@
 // A panic could cost the gateway its totals, so a release has to prove every sum and product.
 must not panic
 
+// A claim says nothing of a call that hangs, so a release has to prove that every loop ends.
+must terminate
+
 import ./reading { Reading }
 
 // The exponents that a channel's driver may report, including both ends.
