@@ -76,7 +76,7 @@ gateway that's built with `panic = "abort"` ends there instead, and loses its to
 - The run-time checks turn away no more than they should. Any range that isn't backward opens a
   channel at any scale, any answer in range gets through a poll, and no other call rejects its input.
 - Every call ends, as long as the driver returns.
-- `record` never allocates memory.
+- `record` never allocates memory, and `poll` uses none beyond what asking the driver takes.
 - No sum or product overflows, and nothing in the library panics, unless memory runs out or the
   driver is at fault.
 
