@@ -66,7 +66,7 @@ gateway that's built with `panic = "abort"` ends there instead, and loses its to
 - Rescaling to a finer scale and back returns the original, unless the first step reports the
   reading as too large.
 - A channel's sum is the exact sum of the readings that it accepted, and its count is how many.
-- No call on a channel drops a reading that it has accepted, or changes its range or its scale.
+- No method of a channel drops a reading that it has accepted, or changes its range or its scale.
 - A channel never counts a reading whose exponent is out of range. `record` accepts every other
   reading that fits its scale, until the channel is full, and each refusal gives the right reason.
 - A poll that isn't aborted has asked the driver exactly once, and has accepted the answer or
@@ -74,7 +74,8 @@ gateway that's built with `panic = "abort"` ends there instead, and loses its to
   range, and no other call asks it.
 - A refused reading changes nothing.
 - The run-time checks turn away no more than they should. Any range that isn't backward opens a
-  channel at any scale, any answer in range gets through a poll, and no other call rejects its input.
+  channel at any scale, any answer in range gets through a poll, and no other call rejects its
+  input.
 - Every call ends, as long as the driver returns.
 - `record` never allocates memory, and `poll` uses none beyond what asking the driver takes.
 - No sum or product overflows, and nothing in the library panics, unless memory runs out or the
@@ -88,6 +89,7 @@ a driver's error, its panic or an out-of-range answer.
 
 **Only tested:**
 - A channel keeps its totals and stays usable after a poll is aborted or its driver panics.
+- A channel's own methods are the only calls that edit it.
 - Values pass to and from Rust unchanged, up to the ends of `i32` and `i64`. A full channel is out
   of a Rust test's reach, so `ChannelFull` is only tried in Stet.
 - Calls from several threads, the wording of errors, and the demo.

@@ -4,6 +4,14 @@ set -eu
 
 # A gateway ships the release, which is optimized and trusts the proofs in place of its guards.
 stet release rescale.stet --lib rust --no-tests -o dist/rust
+
+# A channel's claims on `every method` only cover its `self`, so no export may edit one another way.
+if tr '\t' '\n' < dist/rust/stet_interface.txt | grep '^edit .*#Channel' | grep -v '^edit self:'
+then
+  echo "an export edits a channel that isn't its self, so it could drop accepted readings" >&2
+  exit 1
+fi
+
 cargo test --offline --quiet --manifest-path hosts/rust/Cargo.toml
 cargo run --offline --quiet --manifest-path hosts/rust/Cargo.toml > dist/gateway.txt
 
