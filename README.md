@@ -60,6 +60,10 @@ If your driver panics during a poll, the panic unwinds to the caller of `poll`. 
 and the channel keeps its totals and stays usable, even inside a `Mutex` that the panic poisoned. A
 gateway that's built with `panic = "abort"` ends there instead, and loses its totals.
 
+Give a thread that calls the library 128 KiB of stack more than your own code needs. Rust's default
+is plenty. With less, a call may come back as `stet::Error::Call`, of kind `TooDeep`, and count
+nothing. A poll needs the most, and 64 KiB is too little for it.
+
 ## What's proved
 - Rescaling gives exactly the reading's value. It's refused only when no `i64` has that value, and
   the refusal says whether the reading is too large or too precise.
@@ -92,7 +96,7 @@ a driver's error, its panic or an out-of-range answer.
 - A channel's own methods are the only calls that edit it.
 - Values pass to and from Rust unchanged, up to the ends of `i32` and `i64`. A full channel is out
   of a Rust test's reach, so `ChannelFull` is only tried in Stet.
-- Calls from several threads, the wording of errors, and the demo.
+- Calls from several threads or on a small stack, the wording of errors, and the demo.
 
 test/hosts.sh runs the Rust tests against a release of the crate. The Stet tests also compare the
 library with a model that moves a decimal point through a string of digits, with ranges and scales

@@ -226,3 +226,31 @@ fn a_thread_that_dies_in_a_poll_costs_the_others_no_readings() {
     assert!(shared.is_poisoned());
     assert_eq!(lock().totals().unwrap(), Totals { sum: 48_000_000, count: 40_000, scale: -3 });
 }
+
+/// Does the work on a new thread that has `kib` KiB of stack.
+fn with_stack<T: Send>(kib: usize, work: impl FnOnce() -> T + Send) -> T {
+    thread::scope(|scope| {
+        let builder = thread::Builder::new().stack_size(kib << 10);
+        builder.spawn_scoped(scope, work).unwrap().join().unwrap()
+    })
+}
+
+#[test]
+fn a_poll_that_lacks_stack_loses_no_totals_and_128_kib_does_for_every_call() {
+    let mut channel = milli_channel();
+    assert_eq!(record(&mut channel, 1234, -3), Ok(1234));
+
+    // The smaller thread has to come first, or glibc could hand it the larger one's stack.
+    let sensor = Sensor(Some((12, -1)));
+    let Err(stet::Error::Call(error)) = with_stack(64, || channel.poll(&sensor)) else {
+        panic!("64 KiB should be too little for a poll");
+    };
+    assert_eq!(error.kind, stet::ErrorKind::TooDeep);
+
+    with_stack(128, || {
+        assert_eq!(channel.poll(&sensor).unwrap(), 1200);
+        assert_eq!(channel.totals().unwrap(), Totals { sum: 2434, count: 2, scale: -3 });
+        assert_eq!(record(&mut milli_channel(), 12, -1), Ok(1200));
+        assert_eq!(Reading { mantissa: 12, exponent: -1 }.to_scale(-3).unwrap(), 1200);
+    });
+}
