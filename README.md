@@ -52,9 +52,13 @@ scale are `i32`, and a sum is `i128`.
 | `TooPrecise` | The reading has nonzero digits below the channel's unit. |
 | `ChannelFull` | The channel has already counted 2^63 - 1 readings. |
 
+Rust's `==` and `<` compare a `Reading` or a `Totals` field by field, so 12e-1 differs from 1200e-3,
+and 2e0 sorts below 1234e-3. To compare by value, bring both to one scale first.
+
 Use `record` if your driver delivers readings or queues them. `poll` suits a sensor whose present
 value you sample, and each poll counts as a new reading. There, a driver error or an out-of-range
-exponent comes back as `stet::Error::Call`, of kind `Aborted`, and the channel keeps its totals.
+exponent comes back as `stet::Error::Call`, of kind `Aborted`, and the channel keeps its totals. So
+report that error and carry on, since a gateway that exits on it loses them.
 
 If your driver panics during a poll, the panic unwinds to the caller of `poll`. Nothing is counted,
 and the channel keeps its totals and stays usable, even inside a `Mutex` that the panic poisoned. A

@@ -1,6 +1,7 @@
 // A decimal reading, and its exact conversion from one scale to another.
 
-// A number that's worth `mantissa` × 10^`exponent`, so 1234e-3 is 1.234.
+// A number that's worth `mantissa` × 10^`exponent`, so 1234e-3 is 1.234. Comparisons go by these
+// fields and not by worth, so bring two readings to one scale first.
 pub data Reading { mantissa: Int, exponent: i32 }
 
 // Why a reading can't be represented at a scale.
