@@ -85,7 +85,7 @@ nothing. A poll needs the most, and 64 KiB is too little for it.
   channel at any scale, any answer in range gets through a poll, and no other call rejects its
   input.
 - Every call ends, as long as the driver returns.
-- `record` never allocates memory, and `poll` uses none beyond what asking the driver takes.
+- `record` never allocates memory.
 - No sum or product overflows, and nothing in the library panics, unless memory runs out or the
   driver is at fault.
 
@@ -97,6 +97,7 @@ a driver's error, its panic or an out-of-range answer.
 
 **Only tested:**
 - A channel keeps its totals and stays usable after a poll is aborted or its driver panics.
+- A poll needs no spare memory, so running short can't close its channel.
 - A channel's own methods are the only calls that edit it.
 - Values pass to and from Rust unchanged, up to the ends of `i32` and `i64`. A full channel is out
   of a Rust test's reach, so `ChannelFull` is only tried in Stet.

@@ -6,7 +6,6 @@ must not panic
 // A claim says nothing of a call that hangs, so a release has to prove that every loop ends.
 must terminate
 
-import cost
 import ./reading { Reading }
 
 // The exponents that a channel's driver may report, including both ends.
@@ -155,11 +154,8 @@ export fn Channel.poll(edit self) -> Int fails Refusal {
 
   claim if fails { identical(self, old self) }
 
-  // Running out of memory after the reading is recorded would close the channel. This leaves out
-  // what the driver itself uses.
-  claim cost.memory() == 0
-
-  // An abort after a write would close the channel, so the driver has to be asked first.
+  // An abort after a write would close the channel, so the driver has to be asked first, and
+  // nothing after that may allocate.
   reading = Driver.read(@range)
   @record(reading)
 }

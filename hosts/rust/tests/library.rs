@@ -126,6 +126,20 @@ fn a_bad_driver_aborts_the_poll_but_the_totals_survive() {
     }
 }
 
+#[test]
+fn a_poll_needs_no_spare_memory() {
+    let mut channel = milli_channel();
+
+    // One byte is the tightest limit, since zero means that there's none.
+    stet::Limits::new().memory(1).run(|| {
+        assert_eq!(channel.poll(&Sensor(Some((12, -1)))).unwrap(), 1200);
+
+        let misfit = channel.poll(&Sensor(Some((15, -4))));
+        assert!(matches!(misfit, Err(stet::Error::Failed(Refusal::TooPrecise))));
+    });
+    assert_eq!(channel.totals().unwrap(), Totals { sum: 1200, count: 1, scale: -3 });
+}
+
 /// Checks that it's given the range that it expects, and reports 7 with the given exponent.
 struct RangedSensor {
     range: (i32, i32),
