@@ -1,35 +1,36 @@
 # Notes
 
 ## Open questions
-- **How wide is the common scale?** SPEC.md doesn't say. A mantissa and a rescaled value are signed
-  64-bit integers, and a total is a signed 128-bit one. Readings may be negative. So at a scale of
-  -9, a reading above about 9.2 billion is too large. 128-bit values would take it, but then a total
-  could fill up, and refuse a reading that fits the scale.
-- **Should totals outlive a restart?** SPEC.md asks for no storage, so they're kept in memory only,
-  and a channel always starts from zero. For billing, the gateway has to save what it needs.
-- **Should a poll report an out-of-range exponent as `record` does?** It aborts the call instead,
-  because the guard that SPEC.md advises treats that as a broken driver. Without the guard, it would
-  be refused as `ExponentOutOfRange`, and a gateway could handle both calls alike.
-- **Should a refused poll say which reading it left out?** It only gives the reason, so the gateway
-  has to log the value in its driver. The alternative is for a refusal to carry the reading.
-- **Does the gateway abort on a panic?** If it's built with `panic = "abort"`, a driver's panic ends
-  it and loses every total. The library can't prevent that, so it would have to unwind or save them.
+- **Is the ticket's list of inconsistent figures complete?** It's read as examples. So restoring also
+  refuses a sum that has no room for both the period's lowest and its highest, such as one reading
+  whose lowest is 1 and whose highest is 5. It doesn't ask whether the range and the scale could have
+  produced a value or a tally, or whether a channel with a tally for being full is full. No bill
+  stops adding up because of those.
+- **Which reason does closing 2^63 - 1 get while another period is open?** It's refused like any
+  other wrong number. It only gets its own reason when it's the open period.
 
 ## Rules that must always hold
 1. A reading whose exponent is outside its channel's declared range is never counted.
 2. A reading is never rounded and never overflows. It keeps its exact value, or it's reported.
-3. A reading that's reported leaves the totals as they were.
+3. A reading that's refused adds one to its reason's tally in the open period, up to 2^63 - 1, and
+   changes nothing else. An aborted poll changes nothing at all.
 4. A channel's total is the exact sum of the readings that it accepted, and its count is how many.
+   For a restored channel, that includes the ones in its save.
 5. Rescaling to a finer scale and back returns the original value, unless the reading is reported as
    too large for the finer one.
 6. A reading that's in range and fits the scale is never turned away while the count has room and
    the calling thread has enough stack.
 7. A driver that fails, panics or answers out of range never costs a channel its totals, as long as
    the gateway's process lives.
+8. Every accepted reading is billed in exactly one period: the sums and counts of all closed periods
+   and the open one add up to the running totals, and a closed statement never changes.
+9. Every save restores, to a channel that answers all later calls exactly as the saved one would have.
+10. No bytes can make restoring crash, or give a channel that later overflows.
+11. A save that's cut short, added to, or changed in one byte is refused as damaged.
+12. Recording and polling need no spare memory.
 
 ## Other rules
-- A reading with more than one fault is refused for the first of these: its exponent, then its size
-  or precision, then a full channel. So a zero with an out-of-range exponent is refused.
+- A reading with more than one fault is refused, and tallied, for the first of these: its exponent,
+  then its size or precision, then a full channel. So a zero with an out-of-range exponent is refused.
 - Zero fits every scale, and counts as a reading.
 - A channel's scale may lie outside its exponent range. Neither can be changed later.
-- A channel doesn't count its refusals. Each is reported once, to the call that made it.
