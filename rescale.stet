@@ -7,6 +7,7 @@ must not panic
 must terminate
 
 import ./reading { Reading }
+import ./statement { Statement, Tallies }
 
 // The exponents that a channel's driver may report, including both ends.
 pub data ExponentRange { lowest: i32, highest: i32 } where lowest <= highest
@@ -48,12 +49,14 @@ Refusal is Shown {
   }
 }
 
-// One sensor's running totals.
+// One sensor's running totals and billing periods.
 pub type Channel {
   range: ExponentRange,
   scale: i32,
   sum: i128 = 0,
   count: Int = 0,
+  // The open period's statement so far.
+  open: Statement,
   // Every accepted reading, as it arrived. Only proofs see this, so it takes no memory.
   accepted: ProofOnly<List<Reading>> = proof_only([]),
 }
@@ -64,6 +67,7 @@ pub type Channel {
   claim @count == @accepted.size
   // This is why the sum can't overflow while the count has room.
   claim @count * Int.min_value() <= @sum <= @count * Int.max_value()
+  claim @open.is_possible() and @open.scale == @scale and @open.count <= @count
   // A channel keeps the range and the scale that it was given.
   claim every method { @range == old @range and @scale == old @scale }
   // A reading that has been accepted is never dropped or altered, so it's never lost from a bill.
@@ -84,12 +88,41 @@ spec fn is_exact_sum(sum: Int, scale: Int, readings: [Reading], finest: Int) -> 
 // Starts an empty channel that counts in units of 10^`scale`. The scale needn't be in the range.
 export fn Channel.new(range: ExponentRange, scale: i32) -> Channel {
   claim result.range == range and result.scale == scale and result.accepted.is_empty()
+  claim result.open == Statement { period: 1, scale }
 
-  Channel { range, scale }
+  Channel { range, scale, open: Statement { period: 1, scale } }
 }
 
-// Adds a reading to the totals, and returns its value in the channel's units. A reading that's
-// refused changes nothing.
+// Whether `after` is `before` with one more accepted reading, which is worth `units`.
+spec fn has_gained(after: Statement, before: Statement, units: Int) -> Bool {
+  after.period == before.period
+    and after.sum == before.sum + units
+    and after.count == before.count + 1
+    and after.lowest == (if before.lowest is some(low) and low < units { low } else { units })
+    and after.highest == (if before.highest is some(high) and high > units { high } else { units })
+    and after.refused == before.refused
+}
+
+// Whether `after` is `before` with one more refusal for the reason, and nothing else changed.
+spec fn has_tallied(after: Channel, before: Channel, reason: Refusal) -> Bool {
+  (now, was) = (after.open.refused, before.open.refused)
+  identical(after, Channel { ..before, open: Statement { ..before.open, refused: now } })
+    and is_next(
+      now.exponent_out_of_range,
+      was.exponent_out_of_range,
+      reason == :exponent_out_of_range,
+    )
+    and is_next(now.too_large, was.too_large, reason == :too_large)
+    and is_next(now.too_precise, was.too_precise, reason == :too_precise)
+    and is_next(now.channel_full, was.channel_full, reason == :channel_full)
+}
+
+spec fn is_next(tally: Int, before: Int, is_its_reason: Bool) -> Bool {
+  tally == if is_its_reason and before < Int.max_value() { before + 1 } else { before }
+}
+
+// Adds a reading to the totals and the open period, and returns its value in the channel's units. A
+// reading that's refused adds one to its reason's tally, and changes nothing else.
 export fn Channel.record(edit self, reading: Reading) -> Int fails Refusal {
   claim if not @range.lowest <= reading.exponent <= @range.highest {
     fails :exponent_out_of_range
@@ -107,7 +140,8 @@ export fn Channel.record(edit self, reading: Reading) -> Int fails Refusal {
     @accepted == old @accepted + [reading] and @sum == old @sum + result
   }
 
-  claim if fails { identical(self, old self) }
+  claim if succeeds { has_gained(@open, old @open, result) }
+  claim if fails reason { has_tallied(self, old self, reason) }
 
   // Running out of memory here could close the channel, and lose its totals.
   claim never allocates
@@ -115,24 +149,41 @@ export fn Channel.record(edit self, reading: Reading) -> Int fails Refusal {
   // A call that hung on some reading would meet all the claims above.
   claim terminates
 
-  if not @range.lowest <= reading.exponent <= @range.highest { fail :exponent_out_of_range }
+  if not @range.lowest <= reading.exponent <= @range.highest {
+    fail tally(edit @open.refused, :exponent_out_of_range)
+  }
 
   units = reading.to_scale(@scale) catch misfit {
     match misfit {
-      :too_large => fail :too_large
-      :too_precise => fail :too_precise
+      :too_large => fail tally(edit @open.refused, :too_large)
+      :too_precise => fail tally(edit @open.refused, :too_precise)
     }
   }
 
-  @count = @count.checked_add(1) else fail :channel_full
+  @count = @count.checked_add(1) else fail tally(edit @open.refused, :channel_full)
   proof stays_exact(@sum, @scale, @accepted, min(@scale, @range.lowest), reading, units)
   @sum += units
+  @open.add(units)
   @accepted = proof_only(@accepted + [reading])
   units
 }
 
+// Adds one to the reason's tally, which stops at 2^63 - 1, and returns the reason.
+fn tally(edit tallies: Tallies, reason: Refusal) -> Refusal {
+  edit count = match reason {
+    :exponent_out_of_range => tallies.exponent_out_of_range
+    :too_large => tallies.too_large
+    :too_precise => tallies.too_precise
+    :channel_full => tallies.channel_full
+  }
+
+  if count < Int.max_value() { count += 1 }
+  reason
+}
+
 // Asks the driver for one reading, and records it. If the driver fails, or answers with an exponent
-// that's out of range, the call is aborted, and the channel stays open with its totals unchanged.
+// that's out of range, the call is aborted. The channel stays open and unchanged, so that isn't
+// tallied.
 export fn Channel.poll(edit self) -> Int fails Refusal {
   claim Driver.read.calls.size == 1
 
@@ -152,7 +203,8 @@ export fn Channel.poll(edit self) -> Int fails Refusal {
     }
   }
 
-  claim if fails { identical(self, old self) }
+  claim if succeeds { has_gained(@open, old @open, result) }
+  claim if fails reason { has_tallied(self, old self, reason) }
 
   // An abort after a write would close the channel, so the driver has to be asked first, and
   // nothing after that may allocate.
@@ -166,6 +218,13 @@ export fn Channel.totals(self) -> Totals {
   claim is_exact_sum(result.sum, result.scale, @accepted, min(@scale, @range.lowest))
 
   Totals { sum: @sum, count: @count, scale: @scale }
+}
+
+// Returns the open period's statement so far.
+export fn Channel.statement(self) -> Statement {
+  claim result == @open and result.scale == @scale
+
+  @open
 }
 
 // Adding a reading's units to an exact sum gives an exact sum again.

@@ -5,6 +5,13 @@ fn milli_channel() -> Channel { Channel.new(ExponentRange { lowest: -4, highest:
 
 fn reading_of(mantissa: Int, exponent: i32) -> Reading { Reading { mantissa, exponent } }
 
+// A milli_channel that has accepted `count` readings of `units` each.
+fn channel_after(count: Int, units: Int) -> Channel {
+  sum = i128(units) * count
+  open = Statement { period: 1, scale: -3, sum, count, lowest: units, highest: units }
+  Channel { ..milli_channel(), sum, count, open }
+}
+
 test "readings with different exponents add up in the channel's unit" {
   var channel = milli_channel()
   expect channel.totals() == Totals { sum: 0, count: 0, scale: -3 }
@@ -15,7 +22,7 @@ test "readings with different exponents add up in the channel's unit" {
   expect channel.totals() == Totals { sum: 2400, count: 4, scale: -3 }
 }
 
-test "a refused reading changes nothing, and the channel carries on" {
+test "a refused reading leaves the totals alone, and the channel carries on" {
   var channel = milli_channel()
   _ = channel.record(reading_of(5, 0))
   expect channel.record(reading_of(1, 3)) fails :exponent_out_of_range
@@ -43,10 +50,52 @@ test "a total stays exact beyond 64 bits" {
 test "the last reading that can be counted fits the sum, and the next is refused" {
   mantissa = each(Int.max_value(), Int.min_value())
   most = Int.max_value()
-  var channel = Channel { ..milli_channel(), sum: i128(mantissa) * (most - 1), count: most - 1 }
+  var channel = channel_after(most - 1, mantissa)
   expect channel.record(reading_of(mantissa, -3)) == mantissa
   expect channel.record(reading_of(mantissa, -3)) fails :channel_full
   expect channel.totals() == Totals { sum: i128(mantissa) * most, count: most, scale: -3 }
+}
+
+test "a statement has the lowest and the highest by value, and a tally for each reason" {
+  var channel = milli_channel()
+  expect channel.statement() == Statement { period: 1, scale: -3 }
+
+  for (mantissa, at) in [(1234, -3), (2, 0), (15, -1)] {
+    _ = channel.record(reading_of(mantissa, i32(at)))
+  }
+
+  expect channel.record(reading_of(1, 3)) fails :exponent_out_of_range
+  for _ in 0..2 {
+    expect channel.record(reading_of(Int.min_value(), 0)) fails :too_large
+  }
+
+  for _ in 0..3 { expect channel.record(reading_of(15, -4)) fails :too_precise }
+
+  refused = Tallies { exponent_out_of_range: 1, too_large: 2, too_precise: 3 }
+  expect channel.statement()
+    == Statement { period: 1, scale: -3, sum: 4734, count: 3, lowest: 1234, highest: 2000, refused }
+}
+
+test "each tally stops at 2^63 - 1" {
+  most = Int.max_value()
+  var channel = channel_after(most, 0)
+  channel.open.refused = tallies_of(most - 1)
+  for _ in 0..2 {
+    expect channel.record(reading_of(1, 3)) fails :exponent_out_of_range
+    expect channel.record(reading_of(most, 0)) fails :too_large
+    expect channel.record(reading_of(15, -4)) fails :too_precise
+    expect channel.record(reading_of(1, 0)) fails :channel_full
+    expect channel.statement().refused == tallies_of(most)
+  }
+}
+
+fn tallies_of(count: Int) -> Tallies {
+  Tallies {
+    exponent_out_of_range: count,
+    too_large: count,
+    too_precise: count,
+    channel_full: count,
+  }
 }
 
 test "each refusal says what went wrong" {
@@ -83,7 +132,7 @@ test "each poll records one reading from the driver"
 test "a full channel refuses a poll, but reports a misfit first"
     with Driver = SteadyDriver { value: reading_of(12, -1) } {
   most = Int.max_value()
-  var channel = Channel { ..milli_channel(), sum: 7, count: most }
+  var channel = channel_after(most, 7)
   expect channel.poll() fails :channel_full
 
   Driver.read.answer_next(reading_of(15, -4))
@@ -91,7 +140,8 @@ test "a full channel refuses a poll, but reports a misfit first"
   Driver.read.answer_next(reading_of(most, 2))
   expect channel.poll() fails :too_large
 
-  expect channel.totals() == Totals { sum: 7, count: most, scale: -3 }
+  expect channel.totals() == Totals { sum: i128(7) * most, count: most, scale: -3 }
+  expect channel.statement().refused == Tallies { too_large: 1, too_precise: 1, channel_full: 1 }
 }
 
 test "a channel at either end of i32 counts as it would anywhere else" {

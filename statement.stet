@@ -1,0 +1,54 @@
+// What a channel accepted and refused in one billing period.
+
+// The figures of one billing period. Its sum, lowest and highest are in units of 10^`scale`.
+pub data Statement {
+  // The period's number. A channel's first is 1.
+  period: Int,
+  scale: i32,
+  // The exact sum of the readings that were accepted in the period.
+  sum: i128 = 0,
+  // How many readings were accepted.
+  count: Int = 0,
+  // The lowest of them by value, or none if there were none.
+  lowest: Int? = none,
+  // The highest of them by value, or none if there were none.
+  highest: Int? = none,
+  refused: Tallies = Tallies {},
+}
+
+// How many readings were refused for each reason. A tally stops at 2^63 - 1.
+pub data Tallies {
+  exponent_out_of_range: Int = 0,
+  too_large: Int = 0,
+  too_precise: Int = 0,
+  channel_full: Int = 0,
+}
+
+// Whether some run of readings and refusals could have given these figures.
+pub spec fn Statement.is_possible(self) -> Bool {
+  @period >= 1
+    and @refused.exponent_out_of_range >= 0
+    and @refused.too_large >= 0
+    and @refused.too_precise >= 0
+    and @refused.channel_full >= 0
+    and match (@lowest, @highest) {
+      (none, none) => @count == 0 and @sum == 0
+      // One reading is the lowest, one is the highest, and the rest lie between them.
+      (some(lowest), some(highest)) => @count >= 1
+        and lowest <= highest
+        and highest + (@count - 1) * lowest <= @sum <= lowest + (@count - 1) * highest
+      else => false
+    }
+}
+
+// Adds an accepted reading that's worth `units`.
+pub fn Statement.add(edit self, units: Int) {
+  proved require @is_possible(), @count < Int.max_value()
+
+  claim @is_possible()
+
+  @sum += units
+  @count += 1
+  @lowest = min(@lowest else units, units)
+  @highest = max(@highest else units, units)
+}
