@@ -7,7 +7,7 @@ must not panic
 must terminate
 
 import ./reading { Reading }
-import ./statement { Statement, Tallies }
+import ./statement { Statement, Tallies, could_add_up }
 
 // The exponents that a channel's driver may report, including both ends.
 pub data ExponentRange { lowest: i32, highest: i32 } where lowest <= highest
@@ -49,6 +49,22 @@ Refusal is Shown {
   }
 }
 
+// Why a period wasn't closed.
+pub type CloseError =
+  // The number is neither the open period's nor that of the period that was closed last.
+  | wrong_period
+  // The open period is number 2^63 - 1, so no other could follow it.
+  | final_period
+
+CloseError is Shown {
+  fn text(self) -> Text {
+    match self {
+      :wrong_period => "that period is neither the open one nor the one that was closed last"
+      :final_period => "the channel can't number any more periods"
+    }
+  }
+}
+
 // One sensor's running totals and billing periods.
 pub type Channel {
   range: ExponentRange,
@@ -57,6 +73,8 @@ pub type Channel {
   count: Int = 0,
   // The open period's statement so far.
   open: Statement,
+  // The statement of the period that was closed last, which a retry gets again.
+  closed: Statement? = none,
   // Every accepted reading, as it arrived. Only proofs see this, so it takes no memory.
   accepted: ProofOnly<List<Reading>> = proof_only([]),
 }
@@ -67,11 +85,24 @@ pub type Channel {
   claim @count == @accepted.size
   // This is why the sum can't overflow while the count has room.
   claim @count * Int.min_value() <= @sum <= @count * Int.max_value()
-  claim @open.is_possible() and @open.scale == @scale and @open.count <= @count
+  claim @open.scale == @scale and could_add_up(@sum, @count, @open, @closed)
   // A channel keeps the range and the scale that it was given.
   claim every method { @range == old @range and @scale == old @scale }
   // A reading that has been accepted is never dropped or altered, so it's never lost from a bill.
   claim every method { begins_with(@accepted, old @accepted) }
+  // Each accepted reading is billed in exactly one period, and a closed statement never changes.
+  // Either the totals and the open period grow together, or the period is closed just as it stood.
+  claim every method {
+    if @open.period == old @open.period {
+      @closed == old @closed
+        and @sum - old @sum == @open.sum - old @open.sum
+        and @count - old @count == @open.count - old @open.count
+    } else {
+      @closed == old @open
+        and (@sum == old @sum and @count == old @count)
+        and (@open.period == old @open.period + 1 and @open.sum == 0 and @open.count == 0)
+    }
+  }
 
 // Whether `readings` has all of `earlier` at its front, in the same order.
 spec fn begins_with(readings: [Reading], earlier: [Reading]) -> Bool {
@@ -225,6 +256,40 @@ export fn Channel.statement(self) -> Statement {
   claim result == @open and result.scale == @scale
 
   @open
+}
+
+// Closes the open period, given its number, and returns its statement. The next period opens empty.
+// Given the number of the period that was closed last, it returns that statement again and changes
+// nothing, so it's safe to retry.
+export fn Channel.close_period(edit self, period: Int) -> Statement fails CloseError {
+  spec was_open = old @open
+
+  claim if period == was_open.period and period == Int.max_value() {
+    fails :final_period
+  } else if period == was_open.period {
+    succeeds
+      and result == was_open
+      and @closed == was_open
+      and @open == Statement { period: period + 1, scale: @scale }
+  } else if period == was_open.period - 1 and period >= 1 {
+    succeeds and result == old @closed and result.period == period and identical(self, old self)
+  } else {
+    fails :wrong_period
+  }
+
+  claim if fails { identical(self, old self) }
+  claim identical(self, Channel { ..old self, open: @open, closed: @closed })
+
+  // Running out of memory here could close the channel, and lose its totals.
+  claim never allocates
+
+  if @closed is some(last) and last.period == period { return last }
+  if period != @open.period { fail :wrong_period }
+  next = period.checked_add(1) else fail :final_period
+
+  statement = replace(edit @open, Statement { period: next, scale: @scale })
+  @closed = statement
+  statement
 }
 
 // Adding a reading's units to an exact sum gives an exact sum again.

@@ -98,6 +98,56 @@ fn tallies_of(count: Int) -> Tallies {
   }
 }
 
+test "closing a period opens the next one, empty, and leaves the totals alone" {
+  var channel = milli_channel()
+  _ = channel.record(reading_of(12, -1))
+  expect channel.record(reading_of(15, -4)) fails :too_precise
+
+  first = channel.statement()
+  expect channel.close_period(1) == first
+  expect channel.statement() == Statement { period: 2, scale: -3 }
+  expect channel.close_period(2) == Statement { period: 2, scale: -3 }
+  expect channel.totals() == Totals { sum: 1200, count: 1, scale: -3 }
+}
+
+test "only the period that was closed last can be closed again" {
+  var channel = milli_channel()
+  _ = channel.close_period(1)
+  _ = channel.record(reading_of(12, -1))
+  second = channel.close_period(2)
+  _ = channel.record(reading_of(5, 0))
+
+  open = channel.statement()
+  expect channel.close_period(
+    each(Int.min_value(), -1, 0, 1, 4, Int.max_value())
+  ) fails :wrong_period
+  expect channel.close_period(2) == second
+  expect channel.statement() == open
+}
+
+test "period 2^63 - 1 takes readings, but can't be closed" {
+  most = Int.max_value()
+  var channel = Channel {
+    ..milli_channel(),
+    open: Statement { period: most - 1, scale: -3 },
+    closed: Statement { period: most - 2, scale: -3 },
+  }
+
+  last = channel.close_period(most - 1)
+  expect channel.record(reading_of(12, -1)) == 1200
+  expect channel.close_period(most) fails :final_period
+  expect channel.close_period(most - 1) == last
+  expect channel.statement()
+    == Statement { period: most, scale: -3, sum: 1200, count: 1, lowest: 1200, highest: 1200 }
+}
+
+test "each reason not to close says what went wrong" {
+  expect CloseError.all.map(error => error.text()) == [
+    "that period is neither the open one nor the one that was closed last",
+    "the channel can't number any more periods",
+  ]
+}
+
 test "each refusal says what went wrong" {
   expect Refusal.all.map(refusal => refusal.text()) == [
     "the exponent is outside the channel's declared range",
@@ -245,5 +295,44 @@ fn expect_plain_totals(ends: (i32, i32), scale: i32, readings: [Reading]) {
     totals = Totals { sum: kept.sum(), count: kept.size, scale }
     expect recorded.totals() == totals
     expect polled.totals() == totals
+  }
+}
+
+type Step = record(Int, Nearby) | poll(Int, Nearby) | close(Offset)
+
+// How far the number that's closed is from the open period's.
+type Offset = Int where -2 <= it <= 1
+
+test "billing agrees with a plain list of what each period was given" (
+  scale: Nearby,
+  steps: List<Step>,
+) {
+  var channel = Channel.new(ExponentRange { lowest: -4, highest: 2 }, scale)
+  var ledger = model.Ledger { lowest: -4, highest: 2, scale }
+  for step in steps {
+    open = ledger.periods.size
+    match step {
+      :record(mantissa, at) => {
+        _ = channel.record(reading_of(mantissa, at)) catch _ {}
+        ledger.add(mantissa, at)
+      }
+      // An answer that's out of range would abort the poll, which only the Rust tests can watch.
+      :poll(mantissa, at) => if -4 <= at <= 2 {
+        with Driver = SteadyDriver { value: reading_of(mantissa, at) } {
+          _ = channel.poll() catch _ {}
+        }
+
+        ledger.add(mantissa, at)
+      }
+      :close(offset) => match ledger.close(open + offset) {
+        some(statement) => expect channel.close_period(open + offset) == statement
+        none => expect channel.close_period(open + offset) fails :wrong_period
+      }
+    }
+
+    statements = List.filled_by(ledger.periods.size, at => ledger.statement(at + 1))
+    expect channel.statement() == statements.last()
+    expect channel.totals()
+      == Totals { sum: statements.sum(it => it.sum), count: statements.sum(it => it.count), scale }
   }
 }

@@ -41,6 +41,22 @@ pub spec fn Statement.is_possible(self) -> Bool {
     }
 }
 
+// Whether a channel's running totals can be the sum of all its periods, given the open one and the
+// one that was closed last.
+pub spec fn could_add_up(sum: Int, count: Int, open: Statement, closed: Statement?) -> Bool {
+  open.is_possible() and match closed {
+    none => open.period == 1 and sum == open.sum and count == open.count
+    some(last) => {
+      // The periods before those two have to hold the rest, as readings of 64 bits each.
+      (rest_sum, rest_count) = (sum - open.sum - last.sum, count - open.count - last.count)
+      last.is_possible()
+        and (last.period == open.period - 1 and last.scale == open.scale)
+        and (if last.period == 1 { rest_count == 0 } else { rest_count >= 0 })
+        and rest_count * Int.min_value() <= rest_sum <= rest_count * Int.max_value()
+    }
+  }
+}
+
 // Adds an accepted reading that's worth `units`.
 pub fn Statement.add(edit self, units: Int) {
   proved require @is_possible(), @count < Int.max_value()
