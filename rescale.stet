@@ -6,8 +6,11 @@ must not panic
 // A claim says nothing of a call that hangs, so a release has to prove that every loop ends.
 must terminate
 
+part save
+
+import ./envelope { Figures, RestoreError }
 import ./reading { Reading }
-import ./statement { Statement, Tallies, could_add_up }
+import ./statement { Statement, Tallies, could_add_up, totals_agree }
 
 // The exponents that a channel's driver may report, including both ends.
 pub data ExponentRange { lowest: i32, highest: i32 } where lowest <= highest
@@ -75,21 +78,25 @@ pub type Channel {
   open: Statement,
   // The statement of the period that was closed last, which a retry gets again.
   closed: Statement? = none,
-  // Every accepted reading, as it arrived. Only proofs see this, so it takes no memory.
+  // The totals that were in its save, or zeros for a new channel, and every reading that it has
+  // accepted since, as it arrived. Only proofs see these, so they take no memory.
+  restored: ProofOnly<Totals>,
   accepted: ProofOnly<List<Reading>> = proof_only([]),
 }
   // No reading from outside the declared range is ever counted.
   claim every reading in @accepted { @range.lowest <= reading.exponent <= @range.highest }
   // The totals never drift from the readings that were accepted.
-  claim is_exact_sum(@sum, @scale, @accepted, min(@scale, @range.lowest))
-  claim @count == @accepted.size
+  claim is_exact_sum(@sum - @restored.sum, @scale, @accepted, min(@scale, @range.lowest))
+  claim @count == @restored.count + @accepted.size
   // This is why the sum can't overflow while the count has room.
   claim @count * Int.min_value() <= @sum <= @count * Int.max_value()
   claim @open.scale == @scale and could_add_up(@sum, @count, @open, @closed)
   // A channel keeps the range and the scale that it was given.
   claim every method { @range == old @range and @scale == old @scale }
   // A reading that has been accepted is never dropped or altered, so it's never lost from a bill.
-  claim every method { begins_with(@accepted, old @accepted) }
+  claim every method {
+    @restored == old @restored and begins_with(@accepted, old @accepted)
+  }
   // Each accepted reading is billed in exactly one period, and a closed statement never changes.
   // Either the totals and the open period grow together, or the period is closed just as it stood.
   claim every method {
@@ -119,9 +126,11 @@ spec fn is_exact_sum(sum: Int, scale: Int, readings: [Reading], finest: Int) -> 
 // Starts an empty channel that counts in units of 10^`scale`. The scale needn't be in the range.
 export fn Channel.new(range: ExponentRange, scale: i32) -> Channel {
   claim result.range == range and result.scale == scale and result.accepted.is_empty()
+  claim result.restored.sum == 0 and result.restored.count == 0
   claim result.open == Statement { period: 1, scale }
 
-  Channel { range, scale, open: Statement { period: 1, scale } }
+  open = Statement { period: 1, scale }
+  Channel { range, scale, open, restored: proof_only(Totals { sum: 0, count: 0, scale }) }
 }
 
 // Whether `after` is `before` with one more accepted reading, which is worth `units`.
@@ -192,7 +201,14 @@ export fn Channel.record(edit self, reading: Reading) -> Int fails Refusal {
   }
 
   @count = @count.checked_add(1) else fail tally(edit @open.refused, :channel_full)
-  proof stays_exact(@sum, @scale, @accepted, min(@scale, @range.lowest), reading, units)
+  proof stays_exact(
+    @sum - @restored.sum,
+    @scale,
+    @accepted,
+    min(@scale, @range.lowest),
+    reading,
+    units,
+  )
   @sum += units
   @open.add(units)
   @accepted = proof_only(@accepted + [reading])
@@ -243,10 +259,15 @@ export fn Channel.poll(edit self) -> Int fails Refusal {
   @record(reading)
 }
 
-// Returns the exact sum of the accepted readings, and how many there are.
+// Returns the exact sum of the readings that were accepted in all periods, and how many there are.
 export fn Channel.totals(self) -> Totals {
-  claim result.scale == @scale and result.count == @accepted.size
-  claim is_exact_sum(result.sum, result.scale, @accepted, min(@scale, @range.lowest))
+  claim result.scale == @scale and result.count == @restored.count + @accepted.size
+  claim is_exact_sum(
+    result.sum - @restored.sum,
+    result.scale,
+    @accepted,
+    min(@scale, @range.lowest),
+  )
 
   Totals { sum: @sum, count: @count, scale: @scale }
 }

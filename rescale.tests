@@ -52,6 +52,7 @@ test "the last reading that can be counted fits the sum, and the next is refused
   most = Int.max_value()
   var channel = channel_after(most - 1, mantissa)
   expect channel.record(reading_of(mantissa, -3)) == mantissa
+  channel = Channel.restore(channel.save())
   expect channel.record(reading_of(mantissa, -3)) fails :channel_full
   expect channel.totals() == Totals { sum: i128(mantissa) * most, count: most, scale: -3 }
 }
@@ -298,7 +299,7 @@ fn expect_plain_totals(ends: (i32, i32), scale: i32, readings: [Reading]) {
   }
 }
 
-type Step = record(Int, Nearby) | poll(Int, Nearby) | close(Offset)
+type Step = record(Int, Nearby) | poll(Int, Nearby) | close(Offset) | restart
 
 // How far the number that's closed is from the open period's.
 type Offset = Int where -2 <= it <= 1
@@ -328,6 +329,7 @@ test "billing agrees with a plain list of what each period was given" (
         some(statement) => expect channel.close_period(open + offset) == statement
         none => expect channel.close_period(open + offset) fails :wrong_period
       }
+      :restart => channel = Channel.restore(channel.save())
     }
 
     statements = List.filled_by(ledger.periods.size, at => ledger.statement(at + 1))

@@ -68,3 +68,36 @@ pub fn Statement.add(edit self, units: Int) {
   @lowest = min(@lowest else units, units)
   @highest = max(@highest else units, units)
 }
+
+// Tests figures from outside, which may be anything. Each step bounds the next one's arithmetic.
+pub fn totals_agree(sum: i128, count: Int, open: Statement, closed: Statement?) -> Bool {
+  claim result == could_add_up(sum, count, open, closed)
+
+  if not open.is_consistent() { return false }
+  last = closed else return open.period == 1 and sum == open.sum and count == open.count
+  if not last.is_consistent() or last.period != open.period - 1 or last.scale != open.scale {
+    return false
+  }
+
+  earlier = i128(count) - open.count - last.count
+  if earlier < 0 or (earlier > 0 and last.period == 1) { return false }
+  known = open.sum + last.sum
+  known + earlier * Int.min_value() <= sum <= known + earlier * Int.max_value()
+}
+
+fn Statement.is_consistent(self) -> Bool {
+  claim result == @is_possible()
+
+  Tallies { exponent_out_of_range, too_large, too_precise, channel_full } = @refused
+  if @period < 1 or min(min(exponent_out_of_range, too_large), min(too_precise, channel_full)) < 0 {
+    return false
+  }
+
+  if @count <= 0 {
+    return @count == 0 and @sum == 0 and @lowest is none and @highest is none
+  }
+
+  (some(lowest), some(highest)) = (@lowest, @highest) else return false
+  others = i128(@count - 1)
+  lowest <= highest and highest + others * lowest <= @sum <= lowest + others * highest
+}

@@ -1,0 +1,93 @@
+// Saves a channel as a row of figures, and restores one from them. README.md gives their order.
+
+part of rescale
+
+// Returns 228 bytes for the gateway to store, from which `Channel.restore` makes the same channel.
+export fn Channel.save(self) -> List<u8> { envelope.seal(@figures()) }
+
+// Makes a separate channel from a save. Its checksum guards against accidents, and not forgery.
+export fn Channel.restore(bytes: [u8]) -> Channel fails RestoreError {
+  figures = envelope.unseal(bytes)
+  channel_from(figures) else fail :inconsistent
+}
+
+// What's saved in place of the last closed period, until there is one.
+const no_period = [0; 10]
+
+fn Channel.figures(self) -> Figures {
+  (low, high) = halves_of(@sum)
+  var figures = [0; 26]
+  figures[..6].copy_from([Int(@range.lowest), @range.highest, @scale, low, high, @count])
+  figures[6..16].copy_from(figures_of(@open))
+  figures[16..].copy_from(if @closed is some(last) { figures_of(last) } else { no_period })
+  figures
+}
+
+// Returns none if the figures contradict each other.
+fn channel_from(figures: Figures) -> Channel? {
+  (lowest, highest, scale) =
+    (try i32.of(figures[0]), try i32.of(figures[1]), try i32.of(figures[2]))
+  (sum, count) = (joined(figures[3], figures[4]), figures[5])
+  open = try statement_from(figures[6..16], scale)
+  closed = if figures[16..] == no_period {
+    none
+  } else {
+    some(try statement_from(figures[16..], scale))
+  }
+
+  if lowest > highest or not totals_agree(sum, count, open, closed) { return none }
+
+  range = ExponentRange { lowest, highest }
+  Channel {
+    range,
+    scale,
+    sum,
+    count,
+    open,
+    closed,
+    restored: proof_only(Totals { sum, count, scale }),
+  }
+}
+
+fn figures_of(statement: Statement) -> [Int; 10] {
+  (low, high) = halves_of(statement.sum)
+  [
+    statement.period,
+    low,
+    high,
+    statement.count,
+    statement.lowest else 0,
+    statement.highest else 0,
+    statement.refused.exponent_out_of_range,
+    statement.refused.too_large,
+    statement.refused.too_precise,
+    statement.refused.channel_full,
+  ]
+}
+
+// Returns none if a period with no readings has a lowest or a highest.
+fn statement_from(figures: [Int], scale: i32) -> Statement? {
+  proved require figures.size == 10
+
+  (count, lowest, highest) = (figures[3], figures[4], figures[5])
+  if count == 0 and (lowest != 0 or highest != 0) { return none }
+  Statement {
+    period: figures[0],
+    scale,
+    sum: joined(figures[1], figures[2]),
+    count,
+    lowest: if count == 0 { none } else { lowest },
+    highest: if count == 0 { none } else { highest },
+    refused: Tallies {
+      exponent_out_of_range: figures[6],
+      too_large: figures[7],
+      too_precise: figures[8],
+      channel_full: figures[9],
+    },
+  }
+}
+
+// The low and the high 64 bits of a sum, in two's complement.
+fn halves_of(sum: i128) -> (Int, Int) { (Int.wrap(sum), Int(sum >> 64)) }
+
+fn joined(low: Int, high: Int) -> i128 { (i128(high) << 64) + u64.wrap(low) }
