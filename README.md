@@ -42,7 +42,11 @@ scale are `i32`, and a sum is `i128`.
 | `Channel::new(&range, scale)` | Starts an empty channel that counts in units of 10^`scale`. |
 | `channel.record(&reading)` | Adds a reading to the totals, and returns it in the channel's units. |
 | `channel.poll(&driver)` | Asks your `Driver` for one reading, and records it. |
-| `channel.totals()` | Returns the sum, the count and the scale. |
+| `channel.totals()` | Returns the sum and the count over all periods, and the scale. |
+| `channel.statement()` | Returns the open period's statement so far. |
+| `channel.close_period(number)` | Closes the open period, and returns its statement. |
+| `channel.save()` | Returns 228 bytes for you to store. |
+| `Channel::restore(&bytes)` | Makes a separate channel from a save. |
 | `reading.to_scale(scale)` | Rescales one reading with no channel, or fails with a `Misfit`. |
 
 | `Refusal` | When |
@@ -67,6 +71,66 @@ gateway that's built with `panic = "abort"` ends there instead, and loses its to
 Give a thread that calls the library 128 KiB of stack more than your own code needs. Rust's default
 is plenty. With less, a call may come back as `stet::Error::Call`, of kind `TooDeep`, and count
 nothing. A poll needs the most, and 64 KiB is too little for it.
+
+## Billing periods
+A channel always has one open period, numbered from 1. Its `Statement` has its `period` and `scale`,
+the `sum` and `count` of the readings accepted in it, and the `lowest` and `highest` of them in the
+channel's units, which are `None` if there were none. `refused` has a tally for each `Refusal`.
+
+A refused reading, recorded or polled, adds one to its tally, which stops at 2^63 - 1. **An aborted
+poll changes nothing, so it isn't tallied.** That includes a poll that's answered out of range, so
+count those yourself if a bill should show them.
+
+| `close_period` is given | What it does |
+|-|-|
+| The open period's number | Returns its statement, and opens the next period, empty. Period 2^63 - 1 is refused as `CloseError::FinalPeriod`. |
+| The number that was closed last | Returns the same statement again, and changes nothing. |
+| Any other number | Refuses it as `CloseError::WrongPeriod`, and changes nothing. |
+
+Closing doesn't alter the running totals, or make room in a full channel.
+
+## Saving and restoring
+A save has the range, the scale, the running totals, the open period and the last closed statement.
+**Readings since the last save are lost in a crash,** so save as often as you need to. **The checksum
+guards against accidents and not forgery,** since anyone who can alter a save can mend its checksum.
+
+| `RestoreError` | When, in this order |
+|-|-|
+| `Damaged` | The length or the checksum is wrong. |
+| `UnknownVersion` | The version isn't 1. |
+| `Inconsistent` | The figures contradict each other, as listed below. |
+
+Numbers are little-endian on every machine, and all but the checksum are in two's complement.
+
+| Offset | Type | What |
+|-|-|-|
+| 0 | `i64` | The format version, 1 |
+| 8 | `i64` | The length of the whole save, 228 |
+| 16, 24 | `i64` | The range's lowest and highest exponents |
+| 32 | `i64` | The scale |
+| 40 | `i128` | The running sum |
+| 56 | `i64` | The running count |
+| 64 | 80 bytes | The open period |
+| 144 | 80 bytes | The period that was closed last, or zeros while period 1 is open |
+| 224 | `u32` | The CRC-32 of all the bytes before it, as in zlib and gzip |
+
+| Offset in a period | Type | What |
+|-|-|-|
+| 0 | `i64` | Its number |
+| 8 | `i128` | Its sum |
+| 24 | `i64` | Its count |
+| 32, 40 | `i64` | Its lowest and its highest, or zeros if its count is 0 |
+| 48, 56, 64, 72 | `i64` | Its tallies: out of range, too large, too precise and full |
+
+Any later version will also begin with its version and its length, and end with the checksum, so it
+will be refused as unknown and not as damaged, whatever its length. A save is inconsistent if:
+- The range is backward, an exponent or the scale doesn't fit an `i32`, or what should be zero isn't.
+- A count or a tally is negative, a period's number is below 1, or the closed period isn't the one
+  just before the open one.
+- A period's lowest is above its highest, or its sum can't be that of `count` readings with just
+  that lowest and that highest.
+- The running totals can't be the sum of all the periods. Those before the closed one, if there are
+  any, have to hold the rest of the count and the sum, in readings that each fit an `i64`.
 
 ## What's proved
 - Rescaling gives exactly the reading's value. It's refused only when no `i64` has that value, and

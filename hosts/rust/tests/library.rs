@@ -28,7 +28,7 @@ fn a_reading_goes_to_a_finer_scale_and_back() {
 }
 
 #[test]
-fn each_refusal_arrives_as_its_own_case_and_changes_nothing() {
+fn each_refusal_arrives_as_its_own_case_and_leaves_the_totals_alone() {
     let mut channel = milli_channel();
     assert_eq!(record(&mut channel, 12, -1), Ok(1200));
     assert_eq!(record(&mut channel, 1, i32::MAX), Err(Refusal::ExponentOutOfRange));
@@ -203,8 +203,10 @@ impl Driver for BuggySensor {
 fn a_panicking_driver_unwinds_to_the_caller_and_the_channel_carries_on() {
     let mut channel = milli_channel();
     for round in 0..3 {
+        let before = channel.save().unwrap();
         let panic = catch_unwind(AssertUnwindSafe(|| channel.poll(&BuggySensor))).unwrap_err();
         assert_eq!(panic.downcast_ref::<&str>(), Some(&"the driver has a bug"));
+        assert_eq!(channel.save().unwrap(), before);
 
         let kept = Totals { sum: 2434 * i128::from(round), count: 2 * round, scale: -3 };
         assert_eq!(channel.totals().unwrap(), kept);
@@ -266,5 +268,8 @@ fn a_poll_that_lacks_stack_loses_no_totals_and_128_kib_does_for_every_call() {
         assert_eq!(channel.totals().unwrap(), Totals { sum: 2434, count: 2, scale: -3 });
         assert_eq!(record(&mut milli_channel(), 12, -1), Ok(1200));
         assert_eq!(Reading { mantissa: 12, exponent: -1 }.to_scale(-3).unwrap(), 1200);
+
+        let mut restored = Channel::restore(&channel.save().unwrap()).unwrap();
+        assert_eq!(restored.close_period(1).unwrap(), channel.statement().unwrap());
     });
 }

@@ -1,0 +1,255 @@
+//! Bills, saves and restores through the built library. The saves here are written and altered by
+//! README.md's layout, with none of the library's code.
+use std::fmt::Debug;
+use std::sync::Mutex;
+use std::thread;
+use stet_rescale::{
+    stet, Channel, CloseError, Driver, ExponentRange, Reading, Refusal, RestoreError, Statement,
+    Tallies, Totals,
+};
+
+const MAX: i64 = i64::MAX;
+
+fn answer<T, E: Debug>(outcome: Result<T, stet::Error<E>>) -> Result<T, E> {
+    outcome.map_err(|error| match error {
+        stet::Error::Failed(why) => why,
+        other => panic!("the call broke: {other:?}"),
+    })
+}
+
+fn record(channel: &mut Channel, mantissa: i64, exponent: i32) -> Result<i64, Refusal> {
+    answer(channel.record(&Reading { mantissa, exponent }))
+}
+
+fn close(channel: &mut Channel, period: i64) -> Result<Statement, CloseError> {
+    answer(channel.close_period(period))
+}
+
+fn restore_error(bytes: &[u8]) -> Option<RestoreError> {
+    answer(Channel::restore(bytes)).err()
+}
+
+/// Always reports the same mantissa and exponent, or fails if it has none.
+struct Sensor(Option<(i64, i32)>);
+
+impl Driver for Sensor {
+    fn read(&self, _range: ExponentRange) -> Result<Reading, stet::BoxError> {
+        let (mantissa, exponent) = self.0.ok_or("the sensor is unplugged")?;
+        Ok(Reading { mantissa, exponent })
+    }
+}
+
+/// A period's number, sum, count, lowest and highest, and tallies.
+type Figures = (i64, i128, i64, Option<(i64, i64)>, [i64; 4]);
+
+fn statement(scale: i32, (period, sum, count, ends, tallies): Figures) -> Statement {
+    let [exponent_out_of_range, too_large, too_precise, channel_full] = tallies;
+    let refused = Tallies { exponent_out_of_range, too_large, too_precise, channel_full };
+    let (lowest, highest) = ends.unzip();
+    Statement { period, scale, sum, count, lowest, highest, refused }
+}
+
+fn empty(scale: i32, period: i64) -> Statement {
+    statement(scale, (period, 0, 0, None, [0; 4]))
+}
+
+/// Ends the bytes with their CRC-32.
+fn with_checksum(bytes: &[u8]) -> Vec<u8> {
+    let mut crc = !0u32;
+    for &byte in bytes {
+        crc ^= u32::from(byte);
+        for _ in 0..8 {
+            crc = (crc >> 1) ^ if crc & 1 == 1 { 0xedb8_8320 } else { 0 };
+        }
+    }
+    [bytes, &(!crc).to_le_bytes()].concat()
+}
+
+/// Replaces the 64-bit numbers at the given offsets, and mends the checksum.
+fn altered(save: &[u8], changes: &[(usize, i64)]) -> Vec<u8> {
+    let mut bytes = save[..224].to_vec();
+    for &(at, number) in changes {
+        bytes[at..at + 8].copy_from_slice(&number.to_le_bytes());
+    }
+    with_checksum(&bytes)
+}
+
+fn written(range: (i64, i64), totals: Totals, open: Figures, closed: Figures) -> Vec<u8> {
+    let mut bytes = [1, 228, range.0, range.1, totals.scale.into()].map(i64::to_le_bytes).concat();
+    bytes.extend(totals.sum.to_le_bytes());
+    bytes.extend(totals.count.to_le_bytes());
+    for (period, sum, count, ends, tallies) in [open, closed] {
+        let (lowest, highest) = ends.unwrap_or((0, 0));
+        bytes.extend(period.to_le_bytes());
+        bytes.extend(sum.to_le_bytes());
+        bytes.extend([count, lowest, highest].map(i64::to_le_bytes).concat());
+        bytes.extend(tallies.map(i64::to_le_bytes).concat());
+    }
+    with_checksum(&bytes)
+}
+
+const NO_PERIOD: Figures = (0, 0, 0, None, [0; 4]);
+const FIRST: Figures = (1, 2734, 3, Some((-500, 2000)), [1, 1, 1, 0]);
+const SECOND: Figures = (2, 1200, 1, Some((1200, 1200)), [0, 0, 1, 0]);
+
+/// A channel that has closed FIRST, and whose open period is SECOND.
+fn sample_save() -> Vec<u8> {
+    written((-4, 0), Totals { sum: 3934, count: 4, scale: -3 }, SECOND, FIRST)
+}
+
+#[test]
+fn a_channel_is_billed_across_a_save_and_a_restore() {
+    let mut channel = Channel::new(&ExponentRange { lowest: -4, highest: 0 }, -3).unwrap();
+    assert_eq!(channel.statement().unwrap(), empty(-3, 1));
+    for period in [0, -1, 2] {
+        assert_eq!(close(&mut channel, period), Err(CloseError::WrongPeriod));
+    }
+
+    assert_eq!(record(&mut channel, 1234, -3), Ok(1234));
+    assert_eq!(record(&mut channel, 2, 0), Ok(2000));
+    assert_eq!(record(&mut channel, -5, -1), Ok(-500));
+    assert_eq!(record(&mut channel, 12345, -4), Err(Refusal::TooPrecise));
+    assert_eq!(record(&mut channel, 1, 1), Err(Refusal::ExponentOutOfRange));
+    assert_eq!(record(&mut channel, MAX, 0), Err(Refusal::TooLarge));
+    assert_eq!(close(&mut channel, 1), Ok(statement(-3, FIRST)));
+    assert_eq!(channel.statement().unwrap(), empty(-3, 2));
+    assert_eq!(channel.totals().unwrap(), Totals { sum: 2734, count: 3, scale: -3 });
+
+    assert_eq!(record(&mut channel, 12, -1), Ok(1200));
+    assert_eq!(close(&mut channel, 1), Ok(statement(-3, FIRST)));
+    assert_eq!(close(&mut channel, 3), Err(CloseError::WrongPeriod));
+    assert_eq!(answer(channel.poll(&Sensor(Some((5, -4))))), Err(Refusal::TooPrecise));
+    for broken in [Some((1, 1)), None] {
+        let Err(stet::Error::Call(error)) = channel.poll(&Sensor(broken)) else {
+            panic!("{broken:?} should abort the call");
+        };
+        assert_eq!(error.kind, stet::ErrorKind::Aborted);
+    }
+    assert_eq!(channel.statement().unwrap(), statement(-3, SECOND));
+
+    let save = channel.save().unwrap();
+    assert_eq!(save, sample_save());
+    let mut restored = Channel::restore(&save).unwrap();
+    assert_eq!(restored.save().unwrap(), save);
+    assert_eq!(close(&mut restored, 1), Ok(statement(-3, FIRST)));
+    assert_eq!(restored.poll(&Sensor(Some((7, -3)))).unwrap(), 7);
+
+    let second = statement(-3, (2, 1207, 2, Some((7, 1200)), [0, 0, 1, 0]));
+    assert_eq!(close(&mut restored, 2), Ok(second));
+    assert_eq!(close(&mut restored, 1), Err(CloseError::WrongPeriod));
+    assert_eq!(close(&mut restored, 3), Ok(empty(-3, 3)));
+    assert_eq!(restored.totals().unwrap(), Totals { sum: 3941, count: 5, scale: -3 });
+    assert_eq!(channel.totals().unwrap(), Totals { sum: 3934, count: 4, scale: -3 });
+}
+
+#[test]
+fn a_save_that_is_cut_short_added_to_or_changed_in_one_byte_is_damaged() {
+    let save = sample_save();
+    for size in 0..save.len() {
+        assert_eq!(restore_error(&save[..size]), Some(RestoreError::Damaged));
+    }
+    assert_eq!(restore_error(&[&save[..], &[0]].concat()), Some(RestoreError::Damaged));
+
+    for at in 0..save.len() {
+        for flipped in 1..=255 {
+            let mut changed = save.clone();
+            changed[at] ^= flipped;
+            assert_eq!(restore_error(&changed), Some(RestoreError::Damaged));
+        }
+    }
+}
+
+#[test]
+fn sums_beyond_64_bits_are_billed_and_restored() {
+    let mut channel = Channel::new(&ExponentRange { lowest: 0, highest: 0 }, 0).unwrap();
+    for _ in 0..3 {
+        record(&mut channel, MAX, 0).unwrap();
+    }
+    assert_eq!(close(&mut channel, 1).unwrap().sum, 27670116110564327421);
+    for _ in 0..2 {
+        record(&mut channel, i64::MIN, 0).unwrap();
+    }
+
+    let save = channel.save().unwrap();
+    let first = (1, 27670116110564327421, 3, Some((MAX, MAX)), [0; 4]);
+    let second = (2, -18446744073709551616, 2, Some((i64::MIN, i64::MIN)), [0; 4]);
+    let totals = Totals { sum: 9223372036854775805, count: 5, scale: 0 };
+    let mut restored = Channel::restore(&save).unwrap();
+    assert_eq!(close(&mut restored, 2), Ok(statement(0, second)));
+    assert_eq!(restored.totals().unwrap(), totals);
+    assert_eq!(save, written((0, 0), totals, second, first));
+}
+
+#[test]
+fn an_altered_save_with_a_right_checksum_is_refused_for_its_first_fault() {
+    let error = |changes: &[(usize, i64)]| restore_error(&altered(&sample_save(), changes));
+    assert_eq!(error(&[]), None);
+    assert_eq!(error(&[(0, 2)]), Some(RestoreError::UnknownVersion));
+    assert_eq!(error(&[(16, 0), (24, -4)]), Some(RestoreError::Inconsistent));
+    assert_eq!(error(&[(96, 1199), (104, 1199)]), Some(RestoreError::Inconsistent));
+    assert_eq!(error(&[(0, 2), (16, 0), (24, -4)]), Some(RestoreError::UnknownVersion));
+    assert_eq!(error(&[(0, 2), (8, 229)]), Some(RestoreError::Damaged));
+}
+
+#[test]
+fn closing_makes_no_room_in_a_full_channel_and_a_tally_stops() {
+    let open = (1, 0, MAX, Some((0, 0)), [0, 0, 0, MAX - 1]);
+    let save = written((0, 0), Totals { sum: 0, count: MAX, scale: 0 }, open, NO_PERIOD);
+    let mut channel = Channel::restore(&save).unwrap();
+    for _ in 0..2 {
+        assert_eq!(record(&mut channel, 1, 0), Err(Refusal::ChannelFull));
+    }
+    let first = statement(0, (1, 0, MAX, Some((0, 0)), [0, 0, 0, MAX]));
+    assert_eq!(close(&mut channel, 1), Ok(first));
+
+    assert_eq!(record(&mut channel, 1, 0), Err(Refusal::ChannelFull));
+    assert_eq!(channel.statement().unwrap(), statement(0, (2, 0, 0, None, [0, 0, 0, 1])));
+}
+
+#[test]
+fn the_final_period_is_refused_for_a_reason_of_its_own() {
+    let save = altered(&sample_save(), &[(64, MAX), (144, MAX - 1)]);
+    let mut channel = Channel::restore(&save).unwrap();
+    assert_eq!(close(&mut channel, MAX), Err(CloseError::FinalPeriod));
+    assert_eq!(channel.save().unwrap(), save);
+}
+
+#[test]
+fn a_save_that_runs_out_of_memory_costs_the_channel_nothing() {
+    let mut channel = Channel::restore(&sample_save()).unwrap();
+    stet::Limits::new().memory(1).run(|| {
+        assert!(channel.save().is_err());
+        assert_eq!(close(&mut channel, 2), Ok(statement(-3, SECOND)));
+    });
+    assert_eq!(channel.totals().unwrap(), Totals { sum: 3934, count: 4, scale: -3 });
+}
+
+#[test]
+fn readings_from_several_threads_are_each_billed_once_while_another_closes_and_restores() {
+    let shared = Mutex::new(Channel::new(&ExponentRange { lowest: 0, highest: 0 }, 0).unwrap());
+    let mut statements = Vec::new();
+    thread::scope(|scope| {
+        for value in 1..=3 {
+            let shared = &shared;
+            scope.spawn(move || {
+                for _ in 0..10_000 {
+                    record(&mut shared.lock().unwrap(), value, 0).unwrap();
+                }
+            });
+        }
+
+        for period in 1..=1000 {
+            let closed = close(&mut shared.lock().unwrap(), period).unwrap();
+            let mut channel = shared.lock().unwrap();
+            *channel = Channel::restore(&channel.save().unwrap()).unwrap();
+            assert_eq!(close(&mut channel, period).unwrap(), closed);
+            statements.push(closed);
+        }
+    });
+
+    let channel = shared.into_inner().unwrap();
+    statements.push(channel.statement().unwrap());
+    assert_eq!(statements.iter().map(|it| it.sum).sum::<i128>(), 60_000);
+    assert_eq!(statements.iter().map(|it| it.count).sum::<i64>(), 30_000);
+    assert_eq!(channel.totals().unwrap(), Totals { sum: 60_000, count: 30_000, scale: 0 });
+}
