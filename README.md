@@ -89,6 +89,23 @@ count those yourself if a bill should show them.
 
 Closing doesn't alter the running totals, or make room in a full channel.
 
+### Billing safely across a crash
+Bill period n in this order, as `bill` in hosts/rust/src/main.rs does:
+1. **Close** period n.
+2. **Save,** and store the bytes durably, replacing the earlier save in one step. If you sent first,
+   a crash could reopen period n, and it would close later with other figures.
+3. **Send** the statement, and wait until it's acknowledged.
+
+If a step fails, start again from 1 with the same n. Don't close n + 1 until step 3 has succeeded,
+because a channel only keeps its last closed statement.
+
+After a restart, restore the latest save. If its open period is above 1, bill the period before it
+again, since that may not have been sent. So the receiver may get a statement twice, with the same
+figures, and should ignore a number that it already has for that channel.
+
+Bill from only one copy of a channel, and never let an older save replace a newer one. If a save is
+refused, don't fall back on an older one or a new channel, which would use the same numbers again.
+
 ## Saving and restoring
 A save has the range, the scale, the running totals, the open period and the last closed statement.
 **Readings since the last save are lost in a crash,** so save as often as you need to. **The checksum

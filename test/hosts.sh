@@ -21,4 +21,10 @@ volts: left out 7e3: the exponent is outside the channel's declared range
 watt-hours: left out 10000000000e6: the reading is too large for the channel's scale
 volts: 3 readings, 2400e-3 in all
 watt-hours: 2 readings, 17000000000000000000e-3 in all
+volts: sent period 1: 3 readings, 2400e-3
+the gateway crashes, and restarts
+volts: sent period 1: 3 readings, 2400e-3
+volts: sent period 2: 1 readings, 5000e-3
+watt-hours: sent period 1: 2 readings, 17000000000000000000e-3
+watt-hours: sent period 2: 1 readings, 5000e-3
 END
