@@ -30,16 +30,50 @@ const save_size = header_size + 8 * figure_count + checksum_size
 
 pub type Figures = [Int; figure_count]
 
+// Whether the bytes state their own length, and end with the checksum of all before it.
+pub spec fn is_intact(bytes: [u8]) -> Bool {
+  bytes.size >= 20
+    and Int.wrap(bytes.load_le64(8)) == bytes.size
+    and bytes.load_le32(bytes.size - 4) == crc.crc32_of(0, bytes[..bytes.size - 4])
+}
+
+// Whether the bytes are a save of version 1 with these figures.
+pub spec fn holds(bytes: [u8], figures: Figures) -> Bool {
+  bytes.size == 228
+    and is_intact(bytes)
+    and Int.wrap(bytes.load_le64(0)) == 1
+    and every at in 0..26 { Int.wrap(bytes.load_le64(16 + 8 * at)) == figures[at] }
+}
+
 pub fn seal(figures: Figures) -> List<u8> {
+  claim holds(result, figures)
+
   var bytes = List<u8>()
   bytes.put_le_i64(version)
   bytes.put_le_i64(save_size)
-  for figure in figures { bytes.put_le_i64(figure) }
+  for done, figure in figures {
+    invariant bytes.size == header_size + 8 * done
+    invariant Int.wrap(bytes.load_le64(0)) == version and Int.wrap(bytes.load_le64(8)) == save_size
+    invariant every at in 0..done { Int.wrap(bytes.load_le64(16 + 8 * at)) == figures[at] }
+
+    bytes.put_le_i64(figure)
+  }
+
   bytes.put_le32(crc.crc32(0, bytes))
   bytes
 }
 
 pub fn unseal(bytes: [u8]) -> Figures fails RestoreError {
+  claim if not is_intact(bytes) {
+    fails :damaged
+  } else if Int.wrap(bytes.load_le64(0)) != 1 {
+    fails :unknown_version
+  } else if bytes.size != 228 {
+    fails :damaged
+  } else {
+    succeeds and holds(bytes, result)
+  }
+
   // A save states its own length, so that another version's can be told from a damaged one even if
   // it's longer or shorter.
   if bytes.size < header_size + checksum_size or bytes.le_i64(8) != bytes.size { fail :damaged }
@@ -54,4 +88,20 @@ pub fn unseal(bytes: [u8]) -> Figures fails RestoreError {
   }
 
   figures
+}
+
+// Intact bytes are no longer intact if they're cut short or added to.
+pub proof fn another_length_shows(bytes: [u8], longer: [u8]) {
+  require bytes.size < longer.size, longer[..bytes.size] == bytes
+
+  claim not (is_intact(bytes) and is_intact(longer))
+}
+
+// Intact bytes are no longer intact if any one of them is changed.
+pub proof fn a_changed_byte_shows(bytes: [u8], at: Int, byte: u8) {
+  require is_intact(bytes), 0 <= at < bytes.size, byte != bytes[at]
+
+  claim not is_intact(bytes.with_item_at(at, byte))
+
+  if at < bytes.size - 4 { crc.crc32_shows_change(0, bytes[..bytes.size - 4], at, byte) }
 }

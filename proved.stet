@@ -3,6 +3,7 @@
 
 import ./reading { Reading }
 import ./rescale { Channel, Driver, ExponentRange, Totals }
+import ./statement { Statement }
 
 // Rescales a reading to a finer scale and back, and says whether that gave the original. The only
 // other outcome is that the first step reports the reading as too large.
@@ -49,6 +50,30 @@ pub fn totals_any_channel(channel: Channel) -> Totals {
   claim never panics
 
   channel.totals()
+}
+
+pub fn states_any_channel(channel: Channel) -> Statement {
+  claim never panics
+
+  channel.statement()
+}
+
+pub fn closes_any_number(edit channel: Channel, period: Int) -> Statement {
+  claim never panics
+
+  channel.close_period(period)
+}
+
+pub fn saves_any_channel(channel: Channel) -> List<u8> {
+  claim never panics
+
+  channel.save()
+}
+
+pub fn restores_any_bytes(bytes: [u8]) -> Channel {
+  claim never panics
+
+  Channel.restore(bytes)
 }
 
 // Depending on its fields, this can give any answer whose exponent is in range, and no other.

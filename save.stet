@@ -3,10 +3,29 @@
 part of rescale
 
 // Returns 228 bytes for the gateway to store, from which `Channel.restore` makes the same channel.
-export fn Channel.save(self) -> List<u8> { envelope.seal(@figures()) }
+export fn Channel.save(self) -> List<u8> {
+  claim result.size <= 512 and envelope.is_intact(result)
+
+  // Every save restores, and only what the proofs keep can differ, so no later call can tell.
+  claim Channel.restore(result) returns again
+    and identical(self, Channel { ..again, restored: @restored, accepted: @accepted })
+
+  figures = @figures()
+  bytes = envelope.seal(figures)
+  prove envelope.unseal(bytes) returns unsealed and unsealed == figures
+  proof figures_restore(self)
+  bytes
+}
 
 // Makes a separate channel from a save. Its checksum guards against accidents, and not forgery.
 export fn Channel.restore(bytes: [u8]) -> Channel fails RestoreError {
+  claim if envelope.unseal(bytes) fails reason { fails reason }
+  claim if envelope.unseal(bytes) returns saved {
+    if succeeds { result.figures() == saved } else { fails :inconsistent }
+  }
+
+  claim if succeeds { result.accepted.is_empty() }
+
   figures = envelope.unseal(bytes)
   channel_from(figures) else fail :inconsistent
 }
@@ -88,6 +107,35 @@ fn statement_from(figures: [Int], scale: i32) -> Statement? {
 }
 
 // The low and the high 64 bits of a sum, in two's complement.
-fn halves_of(sum: i128) -> (Int, Int) { (Int.wrap(sum), Int(sum >> 64)) }
+fn halves_of(sum: i128) -> (Int, Int) {
+  claim joined(result.0, result.1) == sum
+
+  (Int.wrap(sum), Int(sum >> 64))
+}
 
 fn joined(low: Int, high: Int) -> i128 { (i128(high) << 64) + u64.wrap(low) }
+
+proof fn figures_restore(channel: Channel) {
+  claim channel_from(channel.figures()) is some(again) and identical(channel, Channel {
+    ..again,
+    restored: channel.restored,
+    accepted: channel.accepted,
+  })
+
+  figures = channel.figures()
+  prove joined(figures[3], figures[4]) == channel.sum
+  prove figures[6..16] == figures_of(channel.open)
+  statement_restores(channel.open)
+  prove statement_from(figures[6..16], channel.scale) == channel.open
+  if channel.closed is some(last) {
+    prove figures[16..] == figures_of(last)
+    statement_restores(last)
+    prove statement_from(figures[16..], channel.scale) == last
+  }
+}
+
+proof fn statement_restores(statement: Statement) {
+  require statement.is_possible()
+
+  claim statement_from(figures_of(statement), statement.scale) == statement
+}

@@ -81,6 +81,8 @@ pub fn totals_agree(sum: i128, count: Int, open: Statement, closed: Statement?) 
 
   earlier = i128(count) - open.count - last.count
   if earlier < 0 or (earlier > 0 and last.period == 1) { return false }
+  proof sum_is_bounded(open)
+  proof sum_is_bounded(last)
   known = open.sum + last.sum
   known + earlier * Int.min_value() <= sum <= known + earlier * Int.max_value()
 }
@@ -100,4 +102,10 @@ fn Statement.is_consistent(self) -> Bool {
   (some(lowest), some(highest)) = (@lowest, @highest) else return false
   others = i128(@count - 1)
   lowest <= highest and highest + others * lowest <= @sum <= lowest + others * highest
+}
+
+proof fn sum_is_bounded(statement: Statement) {
+  require statement.is_possible()
+
+  claim statement.count * Int.min_value() <= statement.sum <= statement.count * Int.max_value()
 }
