@@ -1,11 +1,11 @@
 # Notes
 
 ## Open questions
-- **Is the ticket's list of inconsistent figures complete?** It's read as examples. So restoring also
-  refuses a sum that has no room for both the period's lowest and its highest, such as one reading
-  whose lowest is 1 and whose highest is 5. It doesn't ask whether the range and the scale could have
-  produced a value or a tally, or whether a channel with a tally for being full is full. No bill
-  stops adding up because of those.
+- **Is the ticket's list of inconsistent figures complete?** It's read as examples. So restoring
+  also refuses a sum that has no room for both the period's lowest and its highest, such as one
+  reading whose lowest is 1 and whose highest is 5. It doesn't ask whether the range and the scale
+  could have produced a value or a tally, or whether a channel with a tally for being full is full.
+  No bill stops adding up because of those.
 - **Which reason does closing 2^63 - 1 get while another period is open?** It's refused like any
   other wrong number. It only gets its own reason when it's the open period.
 
@@ -24,13 +24,15 @@
    the gateway's process lives.
 8. Every accepted reading is billed in exactly one period: the sums and counts of all closed periods
    and the open one add up to the running totals, and a closed statement never changes.
-9. Every save restores, to a channel that answers all later calls exactly as the saved one would have.
+9. Every save restores, to a channel that answers all later calls exactly as the saved one would
+   have.
 10. No bytes can make restoring crash, or give a channel that later overflows.
 11. A save that's cut short, added to, or changed in one byte is refused as damaged.
 12. Recording and polling need no spare memory.
 
 ## Other rules
 - A reading with more than one fault is refused, and tallied, for the first of these: its exponent,
-  then its size or precision, then a full channel. So a zero with an out-of-range exponent is refused.
+  then its size or precision, then a full channel. So a zero with an out-of-range exponent is
+  refused.
 - Zero fits every scale, and counts as a reading.
 - A channel's scale may lie outside its exponent range. Neither can be changed later.

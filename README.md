@@ -2,7 +2,7 @@
 
 Rescales sensor readings with mixed decimal exponents to one fixed point, and keeps exact totals.
 It's a Stet library that a Rust gateway calls. A reading that can't be represented is reported, and
-is never rounded.
+is never rounded. Each channel has billing periods, and can be saved and restored.
 
 ## Build and run
 Build the crate, and then run the demo gateway in hosts/rust:
@@ -62,11 +62,11 @@ and 2e0 sorts below 1234e-3. To compare by value, bring both to one scale first.
 Use `record` if your driver delivers readings or queues them. `poll` suits a sensor whose present
 value you sample, and each poll counts as a new reading. There, a driver error or an out-of-range
 exponent comes back as `stet::Error::Call`, of kind `Aborted`, and the channel keeps its totals. So
-report that error and carry on, since a gateway that exits on it loses them.
+report that error and carry on, since a gateway that exits on it loses what it hasn't saved.
 
 If your driver panics during a poll, the panic unwinds to the caller of `poll`. Nothing is counted,
 and the channel keeps its totals and stays usable, even inside a `Mutex` that the panic poisoned. A
-gateway that's built with `panic = "abort"` ends there instead, and loses its totals.
+gateway that's built with `panic = "abort"` ends there instead, and has to restore its last save.
 
 Give a thread that calls the library 128 KiB of stack more than your own code needs. Rust's default
 is plenty. With less, a call may come back as `stet::Error::Call`, of kind `TooDeep`, and count
@@ -108,8 +108,10 @@ refused, don't fall back on an older one or a new channel, which would use the s
 
 ## Saving and restoring
 A save has the range, the scale, the running totals, the open period and the last closed statement.
-**Readings since the last save are lost in a crash,** so save as often as you need to. **The checksum
-guards against accidents and not forgery,** since anyone who can alter a save can mend its checksum.
+**Readings since the last save are lost in a crash,** so save as often as you need to.
+
+**The checksum guards against accidents and not forgery,** since anyone who can alter a save can
+mend its checksum.
 
 | `RestoreError` | When, in this order |
 |-|-|
@@ -141,7 +143,8 @@ Numbers are little-endian on every machine, and all but the checksum are in two'
 
 Any later version will also begin with its version and its length, and end with the checksum, so it
 will be refused as unknown and not as damaged, whatever its length. A save is inconsistent if:
-- The range is backward, an exponent or the scale doesn't fit an `i32`, or what should be zero isn't.
+- The range is backward, an exponent or the scale doesn't fit an `i32`, or what should be zero
+  isn't.
 - A count or a tally is negative, a period's number is below 1, or the closed period isn't the one
   just before the open one.
 - A period's lowest is above its highest, or its sum can't be that of `count` readings with just
@@ -154,19 +157,32 @@ will be refused as unknown and not as damaged, whatever its length. A save is in
   the refusal says whether the reading is too large or too precise.
 - Rescaling to a finer scale and back returns the original, unless the first step reports the
   reading as too large.
-- A channel's sum is the exact sum of the readings that it accepted, and its count is how many.
+- A channel's sum is the exact sum of the readings that it accepted, and its count is how many. A
+  restored channel adds those to the totals that were in its save.
 - No method of a channel drops a reading that it has accepted, or changes its range or its scale.
 - A channel never counts a reading whose exponent is out of range. `record` accepts every other
   reading that fits its scale, until the channel is full, and each refusal gives the right reason.
 - A poll that isn't aborted has asked the driver exactly once, and has accepted the answer or
   refused it for the same reason that `record` would. The driver is always given the channel's own
   range, and no other call asks it.
-- A refused reading changes nothing.
+- An accepted reading is added to the open period's sum and count, and becomes its lowest or its
+  highest just when it's beyond them.
+- A refused reading adds one to its reason's tally, up to 2^63 - 1, and changes nothing else.
+- Every accepted reading is billed in exactly one period. Each method either changes the totals and
+  the open period by the same amounts, or closes that period as it stood and opens an empty one. A
+  closed statement never changes.
+- `close_period` does what its table says for every number, and leaves the totals alone.
+- Every save is at most 512 bytes, and restores to a channel with the same state in every field, so
+  no later call can tell them apart.
+- A save that's cut short, added to, or changed in one byte is refused as damaged. Damage is
+  reported before an unknown version, and that before inconsistent figures.
+- Any bytes are either refused, or give a channel whose figures agree with each other, and of which
+  all the other claims here hold. So a restored channel never overflows.
 - The run-time checks turn away no more than they should. Any range that isn't backward opens a
   channel at any scale, any answer in range gets through a poll, and no other call rejects its
   input.
 - Every call ends, as long as the driver returns.
-- `record` never allocates memory.
+- `record` and `close_period` never allocate memory.
 - No sum or product overflows, and nothing in the library panics, unless memory runs out or the
   driver is at fault.
 
@@ -174,16 +190,20 @@ will be refused as unknown and not as damaged, whatever its length. A save is in
 passes values to and from Rust. They don't say what becomes of a channel when a poll is cut short by
 a driver's error, its panic or an out-of-range answer.
 
-**Checked at run time:** each exponent as it arrives, and that a new channel's range isn't backward.
+**Checked at run time:** each exponent as it arrives, that a new channel's range isn't backward, and
+each save as it's restored.
 
 **Only tested:**
-- A channel keeps its totals and stays usable after a poll is aborted or its driver panics.
+- A channel is unchanged and stays usable after a poll is aborted or its driver panics.
 - A poll needs no spare memory, so running short can't close its channel.
 - A channel's own methods are the only calls that edit it.
-- Values pass to and from Rust unchanged, up to the ends of `i32` and `i64`. A full channel is out
-  of a Rust test's reach, so `ChannelFull` is only tried in Stet.
-- Calls from several threads or on a small stack, the wording of errors, and the demo.
+- Each figure is at the offset that the layout gives, and a consistent save that's written by hand
+  restores. That's only been run on one kind of machine.
+- Values pass to and from Rust unchanged, up to the ends of `i32` and `i64`.
+- Calls from several threads or on a small stack, the wording of errors, and the demo. Its one
+  pretended crash is the only test of the order in which to close, save and send.
 
 test/hosts.sh runs the Rust tests against a release of the crate. The Stet tests also compare the
 library with a model that moves a decimal point through a string of digits, with ranges and scales
-near zero and near the ends of `i32`.
+near zero and near the ends of `i32`. Another model works out each statement from a plain list of
+that period's readings, and is compared across closes, saves and restores.
