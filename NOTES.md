@@ -1,13 +1,11 @@
 # Notes
 
 ## Open questions
-- **Is the ticket's list of inconsistent figures complete?** It's read as examples. So restoring
-  also refuses a sum that has no room for both the period's lowest and its highest, such as one
-  reading whose lowest is 1 and whose highest is 5. It doesn't ask whether the range and the scale
-  could have produced a value or a tally, or whether a channel with a tally for being full is full.
-  No bill stops adding up because of those.
-- **Which reason does closing 2^63 - 1 get while another period is open?** It's refused like any
-  other wrong number. It only gets its own reason when it's the open period.
+- **What if a figure doesn't fit the finer unit?** The ticket only names a coarser scale as a reason
+  to refuse. But rules 2, 4 and 6 can't be kept if the open period's lowest or highest would pass an
+  `i64`, or if the running sum would leave an `i128` no room for the readings that the channel can
+  still count. So just those changes are refused too. A large reading in a closed period is no
+  obstacle in itself.
 
 ## Rules that must always hold
 1. A reading whose exponent is outside its channel's declared range is never counted.
@@ -23,16 +21,24 @@
 7. A driver that fails, panics or answers out of range never costs a channel its totals, as long as
    the gateway's process lives.
 8. Every accepted reading is billed in exactly one period: the sums and counts of all closed periods
-   and the open one add up to the running totals, and a closed statement never changes.
+   and the open one add up to the running totals, with each sum taken at its own scale. A closed
+   statement never changes, so it keeps the scale that it was closed at.
 9. Every save restores, to a channel that answers all later calls exactly as the saved one would
    have.
 10. No bytes can make restoring crash, or give a channel that later overflows.
 11. A save that's cut short, added to, or changed in one byte is refused as damaged.
 12. Recording and polling need no spare memory.
+13. A change of scale never alters a count, a tally, the open period's number or what any figure is
+    worth. One that's refused changes nothing.
+14. After a change of scale, each reading is judged and rescaled just as if the channel had been
+    made with the new scale.
 
 ## Other rules
 - A reading with more than one fault is refused, and tallied, for the first of these: its exponent,
   then its size or precision, then a full channel. So a zero with an out-of-range exponent is
   refused.
 - Zero fits every scale, and counts as a reading.
-- A channel's scale may lie outside its exponent range. Neither can be changed later.
+- A channel's scale may lie outside its exponent range. The range can't be changed later, and the
+  scale can only be made finer.
+- Restoring doesn't ask whether the range and the scales could have produced a value or a tally, or
+  whether a channel with a tally for being full is full.
