@@ -22,13 +22,15 @@ RestoreError is Shown {
   }
 }
 
-const version = 1
 const figure_count = 26
 const header_size = 16
 const checksum_size = 4
-const save_size = header_size + 8 * figure_count + checksum_size
+const row_end = header_size + 8 * figure_count
 
-pub type Figures = [Int; figure_count]
+type Version = Int where 1 <= it <= 2
+
+// A save of version 1 holds just the row of figures, and one of version 2 has another after it.
+pub data Contents { figures: [Int; figure_count], extra: Int? = none }
 
 // Whether the bytes state their own length, and end with the checksum of all before it.
 pub spec fn is_intact(bytes: [u8]) -> Bool {
@@ -37,38 +39,48 @@ pub spec fn is_intact(bytes: [u8]) -> Bool {
     and bytes.load_le32(bytes.size - 4) == crc.crc32_of(0, bytes[..bytes.size - 4])
 }
 
-// Whether the bytes are a save of version 1 with these figures.
-pub spec fn holds(bytes: [u8], figures: Figures) -> Bool {
-  bytes.size == 228
-    and is_intact(bytes)
-    and Int.wrap(bytes.load_le64(0)) == 1
-    and every at in 0..26 { Int.wrap(bytes.load_le64(16 + 8 * at)) == figures[at] }
+// Whether the bytes are a save with these contents, in the version that goes with them.
+pub spec fn holds(bytes: [u8], contents: Contents) -> Bool {
+  is_intact(bytes)
+    and match contents.extra {
+      none => bytes.size == 228 and Int.wrap(bytes.load_le64(0)) == 1
+      some(extra) => bytes.size == 236
+        and Int.wrap(bytes.load_le64(0)) == 2
+        and Int.wrap(bytes.load_le64(224)) == extra
+    }
+    and every at in 0..26 {
+      Int.wrap(bytes.load_le64(16 + 8 * at)) == contents.figures[at]
+    }
 }
 
-pub fn seal(figures: Figures) -> List<u8> {
-  claim holds(result, figures)
+pub fn seal(contents: Contents) -> List<u8> {
+  claim holds(result, contents)
 
+  Contents { figures, extra } = contents
+  version = if extra is none { 1 } else { 2 }
+  size = size_of(version)
   var bytes = List<u8>()
   bytes.put_le_i64(version)
-  bytes.put_le_i64(save_size)
+  bytes.put_le_i64(size)
   for done, figure in figures {
     invariant bytes.size == header_size + 8 * done
-    invariant Int.wrap(bytes.load_le64(0)) == version and Int.wrap(bytes.load_le64(8)) == save_size
+    invariant Int.wrap(bytes.load_le64(0)) == version and Int.wrap(bytes.load_le64(8)) == size
     invariant every at in 0..done { Int.wrap(bytes.load_le64(16 + 8 * at)) == figures[at] }
 
     bytes.put_le_i64(figure)
   }
 
+  if extra is some(figure) { bytes.put_le_i64(figure) }
   bytes.put_le32(crc.crc32(0, bytes))
   bytes
 }
 
-pub fn unseal(bytes: [u8]) -> Figures fails RestoreError {
+pub fn unseal(bytes: [u8]) -> Contents fails RestoreError {
   claim if not is_intact(bytes) {
     fails :damaged
-  } else if Int.wrap(bytes.load_le64(0)) != 1 {
+  } else if not 1 <= Int.wrap(bytes.load_le64(0)) <= 2 {
     fails :unknown_version
-  } else if bytes.size != 228 {
+  } else if bytes.size != (if Int.wrap(bytes.load_le64(0)) == 1 { 228 } else { 236 }) {
     fails :damaged
   } else {
     succeeds and holds(bytes, result)
@@ -79,15 +91,19 @@ pub fn unseal(bytes: [u8]) -> Figures fails RestoreError {
   if bytes.size < header_size + checksum_size or bytes.le_i64(8) != bytes.size { fail :damaged }
   end = bytes.size - checksum_size
   if bytes.load_le32(end) != crc.crc32(0, bytes[..end]) { fail :damaged }
-  if bytes.le_i64(0) != version { fail :unknown_version }
-  if bytes.size != save_size { fail :damaged }
+  version = Version.of(Int.wrap(bytes.load_le64(0))) else fail :unknown_version
+  if bytes.size != size_of(version) { fail :damaged }
 
   var figures = [0; figure_count]
   for at in 0..figure_count {
     figures[at] = Int.wrap(bytes.load_le64(header_size + 8 * at))
   }
 
-  figures
+  Contents { figures, extra: if version == 1 { none } else { Int.wrap(bytes.load_le64(row_end)) } }
+}
+
+fn size_of(version: Version) -> Int {
+  row_end + (if version == 1 { 0 } else { 8 }) + checksum_size
 }
 
 // Intact bytes are no longer intact if they're cut short or added to.

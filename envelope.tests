@@ -1,4 +1,4 @@
-fn sample() -> List<u8> { seal([-2; figure_count]) }
+fn sample(extra: Int?) -> List<u8> { seal(Contents { figures: [-2; figure_count], extra }) }
 
 // Intact bytes of any version and size, with zeros for their figures.
 fn intact(stated_version: Int, size: Int) -> List<u8> {
@@ -10,24 +10,24 @@ fn intact(stated_version: Int, size: Int) -> List<u8> {
   bytes
 }
 
-test "any figures come back as they were sealed" (figures: Figures) {
-  expect unseal(seal(figures)) == figures
+test "any figures come back as they were sealed" (contents: Contents) {
+  expect unseal(seal(contents)) == contents
 }
 
 test "bytes that are cut short or added to are damaged" {
-  bytes = sample()
+  bytes = sample(each(none, some(-2)))
   for size in 0..bytes.size { expect unseal(bytes[..size]) fails :damaged }
   expect unseal(bytes + [0]) fails :damaged
   expect unseal(bytes + bytes) fails :damaged
 
   // This ends with the right checksum of all that comes before it.
-  var longer = sample()
+  var longer = copy bytes
   longer.put_le32(crc.crc32(0, longer))
   expect unseal(longer) fails :damaged
 }
 
 test "bytes with any one bit changed are damaged, even in the version" {
-  var bytes = sample()
+  var bytes = sample(each(none, some(-2)))
   for at in 0..bytes.size {
     for bit in 0..8 {
       bytes[at] ^= u8(1 << bit)
@@ -38,12 +38,19 @@ test "bytes with any one bit changed are damaged, even in the version" {
 }
 
 test "another version is unknown, whatever its length" {
-  expect unseal(intact(each(0, 2, -1, (1 << 32) + 1), each(20, 228, 600))) fails :unknown_version
+  expect unseal(
+    intact(each(0, 3, -1, (1 << 32) + 1), each(20, 228, 236, 600))
+  ) fails :unknown_version
 }
 
 test "version 1 has just one length" {
-  expect unseal(intact(1, 228)) == [0; figure_count]
+  expect unseal(intact(1, 228)) == Contents { figures: [0; figure_count] }
   expect unseal(intact(1, each(20, 227, 229, 236))) fails :damaged
+}
+
+test "version 2 has just one length" {
+  expect unseal(intact(2, 236)) == Contents { figures: [0; figure_count], extra: 0 }
+  expect unseal(intact(2, each(20, 228, 235, 237, 600))) fails :damaged
 }
 
 test "each reason not to restore says what went wrong" {

@@ -8,7 +8,7 @@ must terminate
 
 part save
 
-import ./envelope { Figures, RestoreError }
+import ./envelope { Contents, RestoreError }
 import ./reading { Reading }
 import ./statement { Statement, Tallies, could_add_up, totals_agree }
 

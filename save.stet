@@ -10,9 +10,9 @@ export fn Channel.save(self) -> List<u8> {
   claim Channel.restore(result) returns again
     and identical(self, Channel { ..again, restored: @restored, accepted: @accepted })
 
-  figures = @figures()
-  bytes = envelope.seal(figures)
-  prove envelope.unseal(bytes) returns unsealed and unsealed == figures
+  contents = @contents()
+  bytes = envelope.seal(contents)
+  prove envelope.unseal(bytes) returns unsealed and unsealed == contents
   proof figures_restore(self)
   bytes
 }
@@ -21,29 +21,31 @@ export fn Channel.save(self) -> List<u8> {
 export fn Channel.restore(bytes: [u8]) -> Channel fails RestoreError {
   claim if envelope.unseal(bytes) fails reason { fails reason }
   claim if envelope.unseal(bytes) returns saved {
-    if succeeds { result.figures() == saved } else { fails :inconsistent }
+    if succeeds { result.contents() == saved } else { fails :inconsistent }
   }
 
   claim if succeeds { result.accepted.is_empty() }
 
-  figures = envelope.unseal(bytes)
-  channel_from(figures) else fail :inconsistent
+  contents = envelope.unseal(bytes)
+  channel_from(contents) else fail :inconsistent
 }
 
 // What's saved in place of the last closed period, until there is one.
 const no_period = [0; 10]
 
-fn Channel.figures(self) -> Figures {
+fn Channel.contents(self) -> Contents {
   (low, high) = halves_of(@sum)
   var figures = [0; 26]
   figures[..6].copy_from([Int(@range.lowest), @range.highest, @scale, low, high, @count])
   figures[6..16].copy_from(figures_of(@open))
   figures[16..].copy_from(if @closed is some(last) { figures_of(last) } else { no_period })
-  figures
+  Contents { figures }
 }
 
 // Returns none if the figures contradict each other.
-fn channel_from(figures: Figures) -> Channel? {
+fn channel_from(contents: Contents) -> Channel? {
+  Contents { figures, extra } = contents
+  if extra is not none { return none }
   (lowest, highest, scale) =
     (try i32.of(figures[0]), try i32.of(figures[1]), try i32.of(figures[2]))
   (sum, count) = (joined(figures[3], figures[4]), figures[5])
@@ -116,13 +118,13 @@ fn halves_of(sum: i128) -> (Int, Int) {
 fn joined(low: Int, high: Int) -> i128 { (i128(high) << 64) + u64.wrap(low) }
 
 proof fn figures_restore(channel: Channel) {
-  claim channel_from(channel.figures()) is some(again) and identical(channel, Channel {
+  claim channel_from(channel.contents()) is some(again) and identical(channel, Channel {
     ..again,
     restored: channel.restored,
     accepted: channel.accepted,
   })
 
-  figures = channel.figures()
+  figures = channel.contents().figures
   prove joined(figures[3], figures[4]) == channel.sum
   prove figures[6..16] == figures_of(channel.open)
   statement_restores(channel.open)

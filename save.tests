@@ -8,7 +8,7 @@ const zeros: List<Int> = [0, 0, 0, 0, 0, 0, 0, 0, 0, 0]
 fn save_of(totals: [Int], open: [Int], closed: [Int]) -> List<u8> {
   var figures = [0; 26]
   figures.copy_from([-4, 0, -3] + totals + open + closed)
-  envelope.seal(figures)
+  envelope.seal(Contents { figures })
 }
 
 // Period 3 holds 5, 5 and 20, period 2 held -7, and period 1 held one reading of 100.
@@ -17,9 +17,9 @@ fn third_period() -> List<u8> {
 }
 
 fn with_figure(bytes: [u8], at: Int, figure: Int) -> List<u8> {
-  var figures = envelope.unseal(bytes)
-  figures[at] = figure
-  envelope.seal(figures)
+  var contents = envelope.unseal(bytes)
+  contents.figures[at] = figure
+  envelope.seal(contents)
 }
 
 fn expect_restores(bytes: [u8]) { expect Channel.restore(bytes).save() == bytes }
@@ -88,7 +88,7 @@ test "the totals are those of the periods, while the save has them all" {
 
   expect_restores(bytes)
   at = each(3..6)
-  wrong = envelope.unseal(bytes)[at] + each(-1, 1)
+  wrong = envelope.unseal(bytes).figures[at] + each(-1, 1)
   expect Channel.restore(with_figure(bytes, at, wrong)) fails :inconsistent
 }
 

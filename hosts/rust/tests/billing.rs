@@ -184,11 +184,11 @@ fn sums_beyond_64_bits_are_billed_and_restored() {
 fn an_altered_save_with_a_right_checksum_is_refused_for_its_first_fault() {
     let error = |changes: &[(usize, i64)]| restore_error(&altered(&sample_save(), changes));
     assert_eq!(error(&[]), None);
-    assert_eq!(error(&[(0, 2)]), Some(RestoreError::UnknownVersion));
+    assert_eq!(error(&[(0, 3)]), Some(RestoreError::UnknownVersion));
     assert_eq!(error(&[(16, 0), (24, -4)]), Some(RestoreError::Inconsistent));
     assert_eq!(error(&[(96, 1199), (104, 1199)]), Some(RestoreError::Inconsistent));
-    assert_eq!(error(&[(0, 2), (16, 0), (24, -4)]), Some(RestoreError::UnknownVersion));
-    assert_eq!(error(&[(0, 2), (8, 229)]), Some(RestoreError::Damaged));
+    assert_eq!(error(&[(0, 3), (16, 0), (24, -4)]), Some(RestoreError::UnknownVersion));
+    assert_eq!(error(&[(0, 3), (8, 229)]), Some(RestoreError::Damaged));
 }
 
 #[test]
