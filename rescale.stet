@@ -10,7 +10,10 @@ part save
 
 import ./envelope { Contents, RestoreError }
 import ./reading { Reading }
-import ./statement { Statement, Tallies, could_add_up, totals_agree }
+import ./statement {
+  Statement, Tallies, could_add_up, could_have_one_scale, has_room, leaves_room, totals_agree,
+  totals_fit_one_scale,
+}
 
 // The exponents that a channel's driver may report, including both ends.
 pub data ExponentRange { lowest: i32, highest: i32 } where lowest <= highest
@@ -89,10 +92,14 @@ pub type Channel {
   claim is_exact_sum(@sum - @restored.sum, @scale, @accepted, min(@scale, @range.lowest))
   claim @count == @restored.count + @accepted.size
   // This is why the sum can't overflow while the count has room.
-  claim @count * Int.min_value() <= @sum <= @count * Int.max_value()
+  claim has_room(@sum, @count)
   claim @open.scale == @scale and could_add_up(@sum, @count, @open, @closed)
   // A channel keeps the range and the scale that it was given.
   claim every method { @range == old @range and @scale == old @scale }
+  // While its scale stays the same, a channel never comes to need version 2 of a save.
+  claim every method {
+    if @scale == old @scale and (old self).fits_version_1() { @fits_version_1() }
+  }
   // A reading that has been accepted is never dropped or altered, so it's never lost from a bill.
   claim every method {
     @restored == old @restored and begins_with(@accepted, old @accepted)
@@ -127,7 +134,7 @@ spec fn is_exact_sum(sum: Int, scale: Int, readings: [Reading], finest: Int) -> 
 export fn Channel.new(range: ExponentRange, scale: i32) -> Channel {
   claim result.range == range and result.scale == scale and result.accepted.is_empty()
   claim result.restored.sum == 0 and result.restored.count == 0
-  claim result.open == Statement { period: 1, scale }
+  claim result.open == Statement { period: 1, scale } and result.fits_version_1()
 
   open = Statement { period: 1, scale }
   Channel { range, scale, open, restored: proof_only(Totals { sum: 0, count: 0, scale }) }

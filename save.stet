@@ -2,9 +2,11 @@
 
 part of rescale
 
-// Returns 228 bytes for the gateway to store, from which `Channel.restore` makes the same channel.
+// Returns bytes for the gateway to store, from which `Channel.restore` makes the same channel.
+// There are 228, or sometimes 236 after a change of scale.
 export fn Channel.save(self) -> List<u8> {
   claim result.size <= 512 and envelope.is_intact(result)
+  claim result.size == if @fits_version_1() { 228 } else { 236 }
 
   // Every save restores, and only what the proofs keep can differ, so no later call can tell.
   claim Channel.restore(result) returns again
@@ -39,13 +41,21 @@ fn Channel.contents(self) -> Contents {
   figures[..6].copy_from([Int(@range.lowest), @range.highest, @scale, low, high, @count])
   figures[6..16].copy_from(figures_of(@open))
   figures[16..].copy_from(if @closed is some(last) { figures_of(last) } else { no_period })
-  Contents { figures }
+  Contents { figures, extra: @closed_scale_to_save() }
+}
+
+spec fn Channel.fits_version_1(self) -> Bool { could_have_one_scale(@sum, @count, @open, @closed) }
+
+// Version 2 adds the closed period's scale. It's only used where version 1 won't do, so a gateway
+// that never changes a scale stores what it always has.
+fn Channel.closed_scale_to_save(self) -> Int? {
+  last = try @closed
+  if totals_fit_one_scale(@sum, @count, @open, @closed) { none } else { last.scale }
 }
 
 // Returns none if the figures contradict each other.
 fn channel_from(contents: Contents) -> Channel? {
   Contents { figures, extra } = contents
-  if extra is not none { return none }
   (lowest, highest, scale) =
     (try i32.of(figures[0]), try i32.of(figures[1]), try i32.of(figures[2]))
   (sum, count) = (joined(figures[3], figures[4]), figures[5])
@@ -53,13 +63,14 @@ fn channel_from(contents: Contents) -> Channel? {
   closed = if figures[16..] == no_period {
     none
   } else {
-    some(try statement_from(figures[16..], scale))
+    some(try statement_from(figures[16..], try i32.of(extra else scale)))
   }
 
   if lowest > highest or not totals_agree(sum, count, open, closed) { return none }
+  if not leaves_room(sum, count) { return none }
 
   range = ExponentRange { lowest, highest }
-  Channel {
+  channel = Channel {
     range,
     scale,
     sum,
@@ -68,6 +79,8 @@ fn channel_from(contents: Contents) -> Channel? {
     closed,
     restored: proof_only(Totals { sum, count, scale }),
   }
+
+  if channel.closed_scale_to_save() == extra { channel } else { none }
 }
 
 fn figures_of(statement: Statement) -> [Int; 10] {
@@ -132,7 +145,7 @@ proof fn figures_restore(channel: Channel) {
   if channel.closed is some(last) {
     prove figures[16..] == figures_of(last)
     statement_restores(last)
-    prove statement_from(figures[16..], channel.scale) == last
+    prove statement_from(figures[16..], last.scale) == last
   }
 }
 

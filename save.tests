@@ -22,6 +22,11 @@ fn with_figure(bytes: [u8], at: Int, figure: Int) -> List<u8> {
   envelope.seal(contents)
 }
 
+// The same figures as a save of version 2.
+fn with_closed_scale(bytes: [u8], scale: Int) -> List<u8> {
+  envelope.seal(Contents { ..envelope.unseal(bytes), extra: scale })
+}
+
 fn expect_restores(bytes: [u8]) { expect Channel.restore(bytes).save() == bytes }
 
 test "a new channel saves zeros for its last closed period" {
@@ -109,10 +114,53 @@ test "two periods can't hold more readings than a channel can count" {
   ) fails :inconsistent
 }
 
+// Period 2 holds 5, and period 1 held 7 in a unit that's 100 times as large.
+fn second_period() -> List<u8> {
+  bytes = save_of([705, 0, 2], [2, 5, 0, 1, 5, 5, 0, 0, 0, 0], [1, 7, 0, 1, 7, 7, 0, 0, 0, 0])
+  with_closed_scale(bytes, -1)
+}
+
+test "a closed period is restored at its own scale, and has to add up at it" {
+  expect_restores(second_period())
+  var channel = Channel.restore(second_period())
+  expect channel.close_period(1)
+    == Statement { period: 1, scale: -1, sum: 7, count: 1, lowest: 7, highest: 7 }
+
+  sum = each(12, 695, 704, 706, 715)
+  expect Channel.restore(with_figure(second_period(), 3, sum)) fails :inconsistent
+  scale = each(-3, -2, 0, 40, Int(i32.max_value()))
+  expect Channel.restore(with_closed_scale(second_period(), scale)) fails :inconsistent
+}
+
+test "a closed period's scale is an i32, and no finer than its channel's" {
+  expect_restores(with_closed_scale(third_period(), each(-2, Int(i32.max_value()))))
+  scale = each(-4, Int(i32.max_value()) + 1, (1 << 32) - 2, least)
+  expect Channel.restore(with_closed_scale(third_period(), scale)) fails :inconsistent
+}
+
+test "version 2 is only for a channel that version 1 can't hold" {
+  expect Channel.restore(with_closed_scale(third_period(), -3)) fails :inconsistent
+  new = save_of([0, 0, 0], [1] + zeros[1..], zeros)
+  expect Channel.restore(with_closed_scale(new, each(-3, 0))) fails :inconsistent
+}
+
+test "in version 2, earlier periods can hold any sum that leaves room to fill the count" {
+  // A channel with one reading can count 2^63 - 2 more.
+  left = i128(most - 1)
+  (sum, step) = each((i128.max_value() - left * most, 1), (i128.min_value() - left * least, -1))
+  expect_restores(after_one_early_reading(sum))
+  expect Channel.restore(after_one_early_reading(sum + step)) fails :inconsistent
+}
+
+fn after_one_early_reading(sum: i128) -> List<u8> {
+  (low, high) = halves_of(sum)
+  with_closed_scale(save_of([low, high, 1], [3] + zeros[1..], [2] + zeros[1..]), -3)
+}
+
 type Position = Int where 0 <= it < 26
 
 test "altered figures are refused, or give a channel that works" (changes: List<(Position, Int)>) {
-  var bytes = third_period()
+  var bytes = each(third_period(), with_closed_scale(third_period(), -1), second_period())
   for (at, figure) in changes {
     altered = with_figure(bytes, at, figure)
     var channel = Channel.restore(altered) catch :inconsistent { continue }

@@ -47,14 +47,34 @@ pub spec fn could_add_up(sum: Int, count: Int, open: Statement, closed: Statemen
   open.is_possible() and match closed {
     none => open.period == 1 and sum == open.sum and count == open.count
     some(last) => {
-      // The periods before those two have to hold the rest, as readings of 64 bits each.
-      (rest_sum, rest_count) = (sum - open.sum - last.sum, count - open.count - last.count)
+      // The periods before those two have to hold the rest, at scales that aren't kept.
+      rest_count = count - open.count - last.count
       last.is_possible()
-        and (last.period == open.period - 1 and last.scale == open.scale)
+        and (last.period == open.period - 1 and last.scale >= open.scale)
         and (if last.period == 1 { rest_count == 0 } else { rest_count >= 0 })
-        and rest_count * Int.min_value() <= rest_sum <= rest_count * Int.max_value()
+        and (rest_count > 0 or sum == open.sum + last.sum * Int(10).power(last.scale - open.scale))
     }
   }
+}
+
+// Whether the closed periods could all have had the open one's scale, in readings of 64 bits each.
+pub spec fn could_have_one_scale(
+  sum: Int,
+  count: Int,
+  open: Statement,
+  closed: Statement?,
+) -> Bool {
+  last = closed else return true
+  (rest_sum, rest_count) = (sum - open.sum - last.sum, count - open.count - last.count)
+  last.scale == open.scale
+    and rest_count * Int.min_value() <= rest_sum <= rest_count * Int.max_value()
+}
+
+// Whether a running sum stays in an i128, whatever readings fill the rest of its count.
+pub spec fn has_room(sum: Int, count: Int) -> Bool {
+  left = Int.max_value() - count
+  i128.min_value() <= sum + left * Int.min_value()
+    and sum + left * Int.max_value() <= i128.max_value()
 }
 
 // Adds an accepted reading that's worth `units`.
@@ -75,16 +95,64 @@ pub fn totals_agree(sum: i128, count: Int, open: Statement, closed: Statement?) 
 
   if not open.is_consistent() { return false }
   last = closed else return open.period == 1 and sum == open.sum and count == open.count
-  if not last.is_consistent() or last.period != open.period - 1 or last.scale != open.scale {
+  if not last.is_consistent() or last.period != open.period - 1 or last.scale < open.scale {
     return false
   }
 
   earlier = i128(count) - open.count - last.count
-  if earlier < 0 or (earlier > 0 and last.period == 1) { return false }
+  if earlier != 0 { return earlier > 0 and last.period > 1 }
   proof sum_is_bounded(open)
   proof sum_is_bounded(last)
-  known = open.sum + last.sum
-  known + earlier * Int.min_value() <= sum <= known + earlier * Int.max_value()
+  if last.scale == open.scale { return sum == open.sum + last.sum }
+
+  // The closed period's share may be beyond an i128, but a tenth of it isn't.
+  tenth = finer_sum(last.sum, Int(last.scale) - open.scale - 1) else return false
+  sum.floor_mod(10) == open.sum.floor_mod(10)
+    and sum.floor_div(10) - open.sum.floor_div(10) == tenth
+}
+
+pub fn totals_fit_one_scale(sum: i128, count: Int, open: Statement, closed: Statement?) -> Bool {
+  proved require could_add_up(sum, count, open, closed)
+
+  claim result == could_have_one_scale(sum, count, open, closed)
+
+  last = closed else return true
+  proof sum_is_bounded(open)
+  proof sum_is_bounded(last)
+  (known, earlier) = (open.sum + last.sum, i128(count) - open.count - last.count)
+  last.scale == open.scale
+    and known + earlier * Int.min_value() <= sum <= known + earlier * Int.max_value()
+}
+
+pub fn leaves_room(sum: i128, count: Int) -> Bool {
+  proved require count >= 0
+
+  claim result == has_room(sum, count)
+
+  left = i128(Int.max_value() - count)
+  i128.min_value() - left * Int.min_value() <= sum <= i128.max_value() - left * Int.max_value()
+}
+
+// Returns a sum in a unit that's `places` finer, or none if that doesn't fit.
+pub fn finer_sum(sum: i128, places: Size) -> i128? {
+  spec exact = sum * Int(10).power(places)
+
+  claim match result {
+    some(finer) => finer == exact
+    none => not i128.min_value() <= exact <= i128.max_value()
+  }
+
+  if sum == 0 { return 0 }
+
+  // Any other sum overflows within 39 places, however many there are.
+  var finer = sum
+  for done in 0..places {
+    invariant finer == sum * Int(10).power(done)
+
+    finer = try finer.checked_mul(10)
+  }
+
+  finer
 }
 
 fn Statement.is_consistent(self) -> Bool {
