@@ -11,8 +11,8 @@ part save
 import ./envelope { Contents, RestoreError }
 import ./reading { Reading }
 import ./statement {
-  Statement, Tallies, could_add_up, could_have_one_scale, has_room, leaves_room, totals_agree,
-  totals_fit_one_scale,
+  Statement, Tallies, could_add_up, could_have_one_scale, finer_sum, has_room, leaves_room,
+  totals_agree, totals_fit_one_scale,
 }
 
 // The exponents that a channel's driver may report, including both ends.
@@ -71,6 +71,27 @@ CloseError is Shown {
   }
 }
 
+// Why a channel's scale wasn't changed. It's the first of these that applies.
+pub type ScaleError =
+  // The scale is a higher number than the channel's.
+  | coarser
+  // In the new unit, the running sum could pass a signed 128-bit integer before the channel is
+  // full.
+  | total_too_large
+  // In the new unit, a reading of the open period would need more than a signed 64-bit integer.
+  // It's no obstacle once that period is closed.
+  | reading_too_large
+
+ScaleError is Shown {
+  fn text(self) -> Text {
+    match self {
+      :coarser => "that scale is coarser than the channel's"
+      :total_too_large => "the channel's running total is too large for that scale"
+      :reading_too_large => "a reading in the open period is too large for that scale"
+    }
+  }
+}
+
 // One sensor's running totals and billing periods.
 pub type Channel {
   range: ExponentRange,
@@ -79,7 +100,8 @@ pub type Channel {
   count: Int = 0,
   // The open period's statement so far.
   open: Statement,
-  // The statement of the period that was closed last, which a retry gets again.
+  // The statement of the period that was closed last, which a retry gets again. It keeps the scale
+  // that it was closed at.
   closed: Statement? = none,
   // The totals that were in its save, or zeros for a new channel, and every reading that it has
   // accepted since, as it arrived. Only proofs see these, so they take no memory.
@@ -89,13 +111,15 @@ pub type Channel {
   // No reading from outside the declared range is ever counted.
   claim every reading in @accepted { @range.lowest <= reading.exponent <= @range.highest }
   // The totals never drift from the readings that were accepted.
-  claim is_exact_sum(@sum - @restored.sum, @scale, @accepted, min(@scale, @range.lowest))
+  claim @scale <= @restored.scale
+  claim is_exact_sum(@sum - @restored.sum_at(@scale), @scale, @accepted, min(@scale, @range.lowest))
   claim @count == @restored.count + @accepted.size
   // This is why the sum can't overflow while the count has room.
   claim has_room(@sum, @count)
   claim @open.scale == @scale and could_add_up(@sum, @count, @open, @closed)
-  // A channel keeps the range and the scale that it was given.
-  claim every method { @range == old @range and @scale == old @scale }
+  // A channel keeps the range that it was given, and only one method changes its scale.
+  claim every method { @range == old @range }
+  claim every method except [refine_scale] { @scale == old @scale }
   // While its scale stays the same, a channel never comes to need version 2 of a save.
   claim every method {
     if @scale == old @scale and (old self).fits_version_1() { @fits_version_1() }
@@ -109,14 +133,17 @@ pub type Channel {
   claim every method {
     if @open.period == old @open.period {
       @closed == old @closed
-        and @sum - old @sum == @open.sum - old @open.sum
+        and @sum - @open.sum == (old @sum - old @open.sum) * Int(10).power(old @scale - @scale)
         and @count - old @count == @open.count - old @open.count
     } else {
       @closed == old @open
-        and (@sum == old @sum and @count == old @count)
+        and (@sum == old @sum and @count == old @count and @scale == old @scale)
         and (@open.period == old @open.period + 1 and @open.sum == 0 and @open.count == 0)
     }
   }
+
+// The sum in units of 10^`finer`.
+spec fn Totals.sum_at(self, finer: Int) -> Int { @sum * Int(10).power(@scale - finer) }
 
 // Whether `readings` has all of `earlier` at its front, in the same order.
 spec fn begins_with(readings: [Reading], earlier: [Reading]) -> Bool {
@@ -209,7 +236,7 @@ export fn Channel.record(edit self, reading: Reading) -> Int fails Refusal {
 
   @count = @count.checked_add(1) else fail tally(edit @open.refused, :channel_full)
   proof stays_exact(
-    @sum - @restored.sum,
+    @sum - @restored.sum_at(@scale),
     @scale,
     @accepted,
     min(@scale, @range.lowest),
@@ -270,7 +297,7 @@ export fn Channel.poll(edit self) -> Int fails Refusal {
 export fn Channel.totals(self) -> Totals {
   claim result.scale == @scale and result.count == @restored.count + @accepted.size
   claim is_exact_sum(
-    result.sum - @restored.sum,
+    result.sum - @restored.sum_at(@scale),
     result.scale,
     @accepted,
     min(@scale, @range.lowest),
@@ -318,6 +345,40 @@ export fn Channel.close_period(edit self, period: Int) -> Statement fails CloseE
   statement = replace(edit @open, Statement { period: next, scale: @scale })
   @closed = statement
   statement
+}
+
+// Moves the channel to a finer unit, which is a lower scale. The totals and the open period are
+// worth what they were, and the closed statement stays as it was. Given the scale that the channel
+// already has, it changes nothing.
+export fn Channel.refine_scale(edit self, scale: i32) fails ScaleError {
+  spec was = old self
+  spec exact_sum = was.sum * Int(10).power(was.scale - scale)
+
+  claim if scale > was.scale {
+    fails :coarser
+  } else if not has_room(exact_sum, was.count) {
+    fails :total_too_large
+  } else if was.open.has_too_large(scale) {
+    fails :reading_too_large
+  } else {
+    succeeds and @scale == scale and @sum == exact_sum and @open.restates(was.open, scale)
+  }
+
+  claim if scale == was.scale { succeeds and identical(self, was) }
+  claim if fails { identical(self, was) }
+  claim identical(self, Channel { ..was, scale: @scale, sum: @sum, open: @open })
+
+  // Running out of memory here could close the channel, and lose its totals.
+  claim never allocates
+
+  if scale > @scale { fail :coarser }
+  sum = finer_sum(@sum, Int(@scale) - scale) else fail :total_too_large
+  if not leaves_room(sum, @count) { fail :total_too_large }
+  open = @open.refined(scale) else fail :reading_too_large
+
+  @scale = scale
+  @sum = sum
+  @open = open
 }
 
 // Adding a reading's units to an exact sum gives an exact sum again.

@@ -142,6 +142,124 @@ test "period 2^63 - 1 takes readings, but can't be closed" {
     == Statement { period: most, scale: -3, sum: 1200, count: 1, lowest: 1200, highest: 1200 }
 }
 
+test "a finer scale restates the totals and the open period, but not the closed one" {
+  var channel = milli_channel()
+  _ = channel.record(reading_of(3, 0))
+  first = channel.close_period(1)
+  _ = channel.record(reading_of(-5, -1))
+  _ = channel.record(reading_of(2, 0))
+  expect channel.record(reading_of(15, -4)) fails :too_precise
+
+  channel.refine_scale(-4)
+  if each(false, true) { channel = Channel.restore(channel.save()) }
+  expect channel.record(reading_of(15, -4)) == 15
+  expect channel.totals() == Totals { sum: 45_015, count: 4, scale: -4 }
+  expect channel.close_period(1) == first
+  expect channel.close_period(2) == Statement {
+    period: 2,
+    scale: -4,
+    sum: 15_015,
+    count: 3,
+    lowest: -5000,
+    highest: 20_000,
+    refused: Tallies { too_precise: 1 },
+  }
+}
+
+fn expect_scale_refused(edit channel: Channel, scale: i32, why: ScaleError) {
+  before = channel.save()
+  expect channel.refine_scale(scale) fails error and error == why
+  expect channel.save() == before
+}
+
+test "a reading that's too large for a finer scale only holds it up until its period is closed" {
+  sign = each(1, -1)
+  var channel = milli_channel()
+  _ = channel.record(reading_of(sign * 922_337_203_685_477_580, -3))
+  channel.refine_scale(-4)
+  _ = channel.record(reading_of(-sign, -4))
+  expect_scale_refused(edit channel, -5, :reading_too_large)
+
+  first = channel.close_period(1)
+  channel.refine_scale(-5)
+  for period in 2..=4 {
+    channel = Channel.restore(channel.save())
+    if period == 2 { expect channel.close_period(1) == first }
+    expect channel.totals() == Totals { sum: first.sum * 10, count: 2, scale: -5 }
+    _ = channel.close_period(period)
+  }
+}
+
+test "a finer scale has to leave the total room for every reading that can still be counted" {
+  // One reading leaves room for a sum of about 8.507e37.
+  sign = each(1, -1)
+  (mantissa, fits) = each((8507, true), (8508, false), (17_015, false))
+  var channel = milli_channel()
+  _ = channel.record(reading_of(sign * mantissa, -3))
+  if not fits { expect_scale_refused(edit channel, -37, :total_too_large) }
+
+  _ = channel.close_period(1)
+  expect_scale_refused(edit channel, each(-38, i32.min_value()), :total_too_large)
+  if not fits {
+    return expect_scale_refused(edit channel, -37, :total_too_large)
+  }
+
+  channel.refine_scale(-37)
+  sum = i128.parse("{sign * mantissa}" + "0".repeat(34))
+  expect Channel.restore(channel.save()).totals() == Totals { sum, count: 1, scale: -37 }
+}
+
+test "a total of zero goes from one end of i32 to the other" {
+  (lowest, highest) = (i32.min_value(), i32.max_value())
+  var channel = Channel.new(ExponentRange { lowest, highest }, highest)
+  for mantissa in [7, -7] { _ = channel.record(reading_of(mantissa, highest)) }
+  expect_scale_refused(edit channel, lowest, :reading_too_large)
+  first = channel.close_period(1)
+  _ = channel.record(reading_of(0, 0))
+
+  channel.refine_scale(lowest)
+  channel = Channel.restore(channel.save())
+  expect channel.close_period(1) == first
+  expect channel.record(reading_of(5, lowest)) == 5
+  expect channel.totals() == Totals { sum: 5, count: 4, scale: lowest }
+  expect_scale_refused(edit channel, highest, :coarser)
+}
+
+test "a full channel takes a finer scale, even if its closed period's share passes an i128" {
+  most = Int.max_value()
+  var channel = milli_channel()
+  _ = channel.record(reading_of(2, -3))
+  closed = channel.close_period(1)
+
+  // In the end the closed period is worth 2e38 units, and the open one about -8.3e37.
+  channel.refine_scale(-23)
+  open = Statement {
+    period: 2,
+    scale: -23,
+    sum: i128(most - 1) * -9,
+    count: most - 1,
+    lowest: -9,
+    highest: -9,
+  }
+
+  channel = Channel { ..channel, sum: channel.sum + open.sum, count: most, open }
+  sum = channel.sum * Int(10).pow(18)
+  channel.refine_scale(-41)
+
+  channel = Channel.restore(channel.save())
+  expect channel.record(reading_of(0, 0)) fails :channel_full
+  expect channel.totals() == Totals { sum, count: most, scale: -41 }
+  expect channel.close_period(1) == closed
+}
+
+test "each reason not to change the scale says what went wrong" {
+  expect ScaleError.all.map(error => error.text()) == [
+    "that scale is coarser than the channel's",
+    "the channel's running total is too large for that scale",
+    "a reading in the open period is too large for that scale",
+  ]
+}
+
 test "each reason not to close says what went wrong" {
   expect CloseError.all.map(error => error.text()) == [
     "that period is neither the open one nor the one that was closed last",
@@ -299,7 +417,10 @@ fn expect_plain_totals(ends: (i32, i32), scale: i32, readings: [Reading]) {
   }
 }
 
-type Step = record(Int, Nearby) | poll(Int, Nearby) | close(Offset) | restart
+type Step = record(Int, Nearby) | poll(Int, Nearby) | close(Offset) | restart | refine(Scale)
+
+// From as coarse as a channel starts, to so fine that only a sum of zero fits.
+type Scale = i32 where -45 <= it <= 5
 
 // How far the number that's closed is from the open period's.
 type Offset = Int where -2 <= it <= 1
@@ -308,8 +429,16 @@ test "billing agrees with a plain list of what each period was given" (
   scale: Nearby,
   steps: List<Step>,
 ) {
+  expect_plain_billing(scale, steps.filter(step => step is not :refine(_)))
+}
+
+test "billing agrees with a plain list across changes of scale" (scale: Nearby, steps: List<Step>) {
+  expect_plain_billing(scale, steps)
+}
+
+fn expect_plain_billing(scale: i32, steps: [Step]) {
   var channel = Channel.new(ExponentRange { lowest: -4, highest: 2 }, scale)
-  var ledger = model.Ledger { lowest: -4, highest: 2, scale }
+  var ledger = model.Ledger { lowest: -4, highest: 2, periods: [model.Period { scale }] }
   for step in steps {
     open = ledger.periods.size
     match step {
@@ -330,11 +459,14 @@ test "billing agrees with a plain list of what each period was given" (
         none => expect channel.close_period(open + offset) fails :wrong_period
       }
       :restart => channel = Channel.restore(channel.save())
+      :refine(finer) => match ledger.refine(finer) {
+        some(why) => expect channel.refine_scale(finer) fails error and error.name == why
+        none => channel.refine_scale(finer)
+      }
     }
 
-    statements = List.filled_by(ledger.periods.size, at => ledger.statement(at + 1))
-    expect channel.statement() == statements.last()
-    expect channel.totals()
-      == Totals { sum: statements.sum(it => it.sum), count: statements.sum(it => it.count), scale }
+    (sum, count) = ledger.totals()
+    expect channel.statement() == ledger.statement(ledger.periods.size)
+    expect channel.totals() == Totals { sum, count, scale: ledger.scale() }
   }
 }

@@ -174,5 +174,11 @@ test "altered figures are refused, or give a channel that works" (changes: List<
 
     _ = channel.close_period(channel.statement().period)
     expect_restores(channel.save())
+
+    if i32.of(Int(scale) - 1) is some(finer) {
+      channel.refine_scale(finer) catch :total_too_large {}
+    }
+
+    expect_restores(channel.save())
   }
 }

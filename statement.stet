@@ -1,5 +1,7 @@
 // What a channel accepted and refused in one billing period.
 
+import ./reading { Reading }
+
 // The figures of one billing period. Its sum, lowest and highest are in units of 10^`scale`.
 pub data Statement {
   // The period's number. A channel's first is 1.
@@ -87,6 +89,40 @@ pub fn Statement.add(edit self, units: Int) {
   @count += 1
   @lowest = min(@lowest else units, units)
   @highest = max(@highest else units, units)
+}
+
+// Returns the same figures in a finer unit, or none if the lowest or the highest doesn't fit it.
+pub fn Statement.refined(self, scale: i32) -> Statement? {
+  proved require @is_possible(), scale <= @scale
+
+  claim (result is none) == @has_too_large(scale)
+  claim if result is some(finer) { finer.restates(self, scale) and finer.is_possible() }
+
+  (some(low), some(high)) = (@lowest, @highest) else return Statement { ..self, scale }
+  lowest = Reading { mantissa: low, exponent: @scale }.to_scale(scale) catch _ { return none }
+  highest = Reading { mantissa: high, exponent: @scale }.to_scale(scale) catch _ { return none }
+  sum = try finer_sum(@sum, Int(@scale) - scale)
+  Statement { ..self, scale, sum, lowest, highest }
+}
+
+// Whether the lowest or the highest is beyond what 64 bits can hold at the scale.
+pub spec fn Statement.has_too_large(self, scale: Int) -> Bool {
+  (some(lowest), some(highest)) = (@lowest, @highest) else return false
+  factor = Int(10).power(@scale - scale)
+  lowest * factor < Int.min_value() or highest * factor > Int.max_value()
+}
+
+// Whether this is `before` at a finer scale, with each figure worth what it was.
+pub spec fn Statement.restates(self, before: Statement, scale: Int) -> Bool {
+  factor = Int(10).power(before.scale - scale)
+  (@period == before.period and @count == before.count and @refused == before.refused)
+    and (@scale == scale and @sum == before.sum * factor)
+    and is_scaled(@lowest, before.lowest, factor)
+    and is_scaled(@highest, before.highest, factor)
+}
+
+spec fn is_scaled(figure: Int?, before: Int?, factor: Int) -> Bool {
+  if before is some(was) { figure is some(now) and now == was * factor } else { figure is none }
 }
 
 // Tests figures from outside, which may be anything. Each step bounds the next one's arithmetic.
