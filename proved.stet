@@ -2,7 +2,7 @@
 // exported.
 
 import ./reading { Reading }
-import ./rescale { Channel, Driver, ExponentRange, Totals }
+import ./rescale { Channel, Driver, ExponentRange, Refusal, Totals }
 import ./statement { Statement }
 
 // Rescales a reading to a finer scale and back, and says whether that gave the original. The only
@@ -14,6 +14,43 @@ pub fn survives_round_trip(original: Reading, finer: i32) -> Bool {
 
   fine = Reading { mantissa: original.to_scale(finer), exponent: finer }
   fine.to_scale(original.exponent) == original.mantissa
+}
+
+// Changes a channel's scale, and says whether it then answers a reading just as a channel that was
+// made with that scale does. Only a full channel, which a new one isn't, is left out.
+pub fn judges_like_a_new_channel(
+  edit channel: Channel,
+  range: ExponentRange,
+  scale: i32,
+  reading: Reading,
+) -> Bool {
+  proved require channel.has_range(range), channel.totals().count < Int.max_value()
+
+  claim if succeeds { result }
+
+  var new = Channel.new(range, scale)
+  channel.refine_scale(scale)
+  answer_to(edit channel, reading) == answer_to(edit new, reading)
+}
+
+type Answer = units(Int) | refused(Refusal)
+
+fn answer_to(edit channel: Channel, reading: Reading) -> Answer {
+  :units(channel.record(reading) catch why { return :refused(why) })
+}
+
+// Says whether a scale that's refused for a reading is taken once that reading's period is closed.
+pub fn closing_clears_the_way(edit channel: Channel, scale: i32) -> Bool {
+  claim if succeeds { result }
+
+  channel.refine_scale(scale) catch why {
+    if why == :reading_too_large {
+      _ = channel.close_period(channel.statement().period)
+      channel.refine_scale(scale) catch _ { return false }
+    }
+  }
+
+  true
 }
 
 // An export's claims only cover the calls that pass its run-time checks, so a `where`, a `require`
@@ -62,6 +99,12 @@ pub fn closes_any_number(edit channel: Channel, period: Int) -> Statement {
   claim never panics
 
   channel.close_period(period)
+}
+
+pub fn refines_to_any_scale(edit channel: Channel, scale: i32) {
+  claim never panics
+
+  channel.refine_scale(scale)
 }
 
 pub fn saves_any_channel(channel: Channel) -> List<u8> {

@@ -142,6 +142,8 @@ pub type Channel {
     }
   }
 
+pub spec fn Channel.has_range(self, range: ExponentRange) -> Bool { @range == range }
+
 // The sum in units of 10^`finer`.
 spec fn Totals.sum_at(self, finer: Int) -> Int { @sum * Int(10).power(@scale - finer) }
 
@@ -376,6 +378,8 @@ export fn Channel.refine_scale(edit self, scale: i32) fails ScaleError {
   if not leaves_room(sum, @count) { fail :total_too_large }
   open = @open.refined(scale) else fail :reading_too_large
 
+  proof stays_exact_when_finer(@sum, @restored, @scale, @accepted, @range.lowest, scale)
+  proof statement.still_adds_up(@sum, @count, @open, @closed, open)
   @scale = scale
   @sum = sum
   @open = open
@@ -404,4 +408,49 @@ proof fn stays_exact(
   // Both sides of the sum grow by the same amount.
   prove units * Int(10).power(scale - finest)
     == reading.mantissa * Int(10).power(reading.exponent - finest)
+}
+
+// An exact sum is still exact in a finer unit.
+proof fn stays_exact_when_finer(
+  sum: Int,
+  restored: Totals,
+  scale: Int,
+  readings: [Reading],
+  lowest: Int,
+  finer: Int,
+) {
+  require finer <= scale <= restored.scale, every reading in readings { lowest <= reading.exponent }
+  require is_exact_sum(sum - restored.sum_at(scale), scale, readings, min(scale, lowest))
+
+  claim is_exact_sum(
+    sum * Int(10).power(scale - finer) - restored.sum_at(finer),
+    finer,
+    readings,
+    min(finer, lowest),
+  )
+
+  (finest, next) = (min(scale, lowest), min(finer, lowest))
+  gained = sum - restored.sum_at(scale)
+  power_of_sum(10, restored.scale - scale, scale - finer)
+  prove sum * Int(10).power(scale - finer) - restored.sum_at(finer)
+    == gained * Int(10).power(scale - finer)
+  power_of_sum(10, scale - finer, finer - next)
+  power_of_sum(10, scale - finest, finest - next)
+  prove gained * Int(10).power(scale - finer) * Int(10).power(finer - next)
+    == gained * Int(10).power(scale - finest) * Int(10).power(finest - next)
+  sums_in_proportion(readings, finest, next)
+}
+
+// The readings' sum in one unit is a power of ten times their sum in another.
+proof fn sums_in_proportion(readings: [Reading], scale: Int, finer: Int) {
+  require finer <= scale, every reading in readings { scale <= reading.exponent }
+
+  claim readings.sum(reading => reading.mantissa * Int(10).power(reading.exponent - finer))
+    == readings.sum(reading => reading.mantissa * Int(10).power(reading.exponent - scale))
+      * Int(10).power(scale - finer)
+
+  if readings.last() is some(last) {
+    sums_in_proportion(readings[..readings.size - 1], scale, finer)
+    power_of_sum(10, last.exponent - scale, scale - finer)
+  }
 }

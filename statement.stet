@@ -213,3 +213,21 @@ proof fn sum_is_bounded(statement: Statement) {
 
   claim statement.count * Int.min_value() <= statement.sum <= statement.count * Int.max_value()
 }
+
+// Figures that add up still do when the totals and the open period move to a finer unit.
+pub proof fn still_adds_up(
+  sum: Int,
+  count: Int,
+  open: Statement,
+  closed: Statement?,
+  finer: Statement,
+) {
+  require could_add_up(sum, count, open, closed)
+  require finer.scale <= open.scale, finer.restates(open, finer.scale), finer.is_possible()
+
+  claim could_add_up(sum * Int(10).power(open.scale - finer.scale), count, finer, closed)
+
+  if closed is some(last) {
+    power_of_sum(10, last.scale - open.scale, open.scale - finer.scale)
+  }
+}
