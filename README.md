@@ -2,7 +2,8 @@
 
 Rescales sensor readings with mixed decimal exponents to one fixed point, and keeps exact totals.
 It's a Stet library that a Rust gateway calls. A reading that can't be represented is reported, and
-is never rounded. Each channel has billing periods, and can be saved and restored.
+is never rounded. Each channel has billing periods, can move to a finer unit, and can be saved and
+restored.
 
 ## Build and run
 Build the crate, and then run the demo gateway in hosts/rust:
@@ -45,7 +46,8 @@ scale are `i32`, and a sum is `i128`.
 | `channel.totals()` | Returns the sum and the count over all periods, and the scale. |
 | `channel.statement()` | Returns the open period's statement so far. |
 | `channel.close_period(number)` | Closes the open period, and returns its statement. |
-| `channel.save()` | Returns 228 bytes for you to store. |
+| `channel.refine_scale(scale)` | Moves the channel to a finer unit. |
+| `channel.save()` | Returns 228 bytes for you to store, or sometimes 236 after a change of scale. |
 | `Channel::restore(&bytes)` | Makes a separate channel from a save. |
 | `reading.to_scale(scale)` | Rescales one reading with no channel, or fails with a `Misfit`. |
 
@@ -106,6 +108,29 @@ figures, and should ignore a number that it already has for that channel.
 Bill from only one copy of a channel, and never let an older save replace a newer one. If a save is
 refused, don't fall back on an older one or a new channel, which would use the same numbers again.
 
+## Moving to a finer unit
+If too many readings are refused as too precise, call `refine_scale` with a lower scale, in any
+period and as often as you like. The running totals and the open period's sum, lowest and highest
+are then given in the new unit, and are worth what they were. Later readings are judged as if the
+channel had been made with that scale. The range, the counts, the tallies and the period's number
+stay as they are, so readings that were refused earlier stay left out.
+
+Asking for the channel's own scale succeeds and changes nothing, so you can apply your settings at
+every start. A change that's refused changes nothing.
+
+| `ScaleError` | When, in this order |
+|-|-|
+| `Coarser` | The scale is a higher number than the channel's. |
+| `TotalTooLarge` | In the new unit, the running sum could pass an `i128` before the channel is full. That takes a sum of more than 2^126 units, or about 8.5e37, either side of zero. |
+| `ReadingTooLarge` | The open period's lowest or highest wouldn't fit an `i64` in the new unit. Try again just after you've closed that period. |
+
+- **There's no way back,** and each place finer makes the largest reading that fits ten times
+  smaller. At -18, 10e0 is already too large.
+- **A closed statement keeps the scale that it was closed at,** even if you ask for it again. So
+  read each statement's `scale`, and bring sums to one scale before you add or compare them.
+- **Save after a change,** or a crash undoes it. That save may be 236 bytes, which a library from
+  before this call refuses as `UnknownVersion`.
+
 ## Saving and restoring
 A save has the range, the scale, the running totals, the open period and the last closed statement.
 **Readings since the last save are lost in a crash,** so save as often as you need to.
@@ -116,22 +141,23 @@ mend its checksum.
 | `RestoreError` | When, in this order |
 |-|-|
 | `Damaged` | The length or the checksum is wrong. |
-| `UnknownVersion` | The version isn't 1. |
+| `UnknownVersion` | The version isn't 1 or 2. |
 | `Inconsistent` | The figures contradict each other, as listed below. |
 
 Numbers are little-endian on every machine, and all but the checksum are in two's complement.
 
 | Offset | Type | What |
 |-|-|-|
-| 0 | `i64` | The format version, 1 |
-| 8 | `i64` | The length of the whole save, 228 |
+| 0 | `i64` | The format version, 1 or 2 |
+| 8 | `i64` | The length of the whole save, 228 in version 1 and 236 in version 2 |
 | 16, 24 | `i64` | The range's lowest and highest exponents |
 | 32 | `i64` | The scale |
 | 40 | `i128` | The running sum |
 | 56 | `i64` | The running count |
 | 64 | 80 bytes | The open period |
 | 144 | 80 bytes | The period that was closed last, or zeros while period 1 is open |
-| 224 | `u32` | The CRC-32 of all the bytes before it, as in zlib and gzip |
+| 224 | `i64` | In version 2 only, the scale of the period that was closed last |
+| 224 in version 1, or 232 | `u32` | The CRC-32 of all the bytes before it, as in zlib and gzip |
 
 | Offset in a period | Type | What |
 |-|-|-|
@@ -141,16 +167,22 @@ Numbers are little-endian on every machine, and all but the checksum are in two'
 | 32, 40 | `i64` | Its lowest and its highest, or zeros if its count is 0 |
 | 48, 56, 64, 72 | `i64` | Its tallies: out of range, too large, too precise and full |
 
+A save is version 1 wherever that will do, as it always does if the scale has never changed. It's
+version 2 if the closed period has a coarser scale than the channel, or if the periods before that
+one hold more than readings that each fit an `i64` could at the channel's scale.
+
 Any later version will also begin with its version and its length, and end with the checksum, so it
 will be refused as unknown and not as damaged, whatever its length. A save is inconsistent if:
-- The range is backward, an exponent or the scale doesn't fit an `i32`, or what should be zero
-  isn't.
+- The range is backward, an exponent or a scale doesn't fit an `i32`, or what should be zero isn't.
 - A count or a tally is negative, a period's number is below 1, or the closed period isn't the one
   just before the open one.
 - A period's lowest is above its highest, or its sum can't be that of `count` readings with just
   that lowest and that highest.
-- The running totals can't be the sum of all the periods. Those before the closed one, if there are
-  any, have to hold the rest of the count and the sum, in readings that each fit an `i64`.
+- The running totals can't be the sum of all the periods, each at its own scale. Those before the
+  closed one, if there are any, have to hold the rest of the count and the sum. In version 1, that's
+  in readings that each fit an `i64`. In version 2, one reading there can account for any sum.
+- The running sum could pass an `i128` before the channel is full.
+- It's version 2, and the closed period's scale is finer than the channel's, or version 1 would do.
 
 ## What's proved
 - Rescaling gives exactly the reading's value. It's refused only when no `i64` has that value, and

@@ -4,8 +4,8 @@ use std::fmt::Debug;
 use std::sync::Mutex;
 use std::thread;
 use stet_rescale::{
-    stet, Channel, CloseError, Driver, ExponentRange, Reading, Refusal, RestoreError, Statement,
-    Tallies, Totals,
+    stet, Channel, CloseError, Driver, ExponentRange, Reading, Refusal, RestoreError, ScaleError,
+    Statement, Tallies, Totals,
 };
 
 const MAX: i64 = i64::MAX;
@@ -23,6 +23,10 @@ fn record(channel: &mut Channel, mantissa: i64, exponent: i32) -> Result<i64, Re
 
 fn close(channel: &mut Channel, period: i64) -> Result<Statement, CloseError> {
     answer(channel.close_period(period))
+}
+
+fn refine(channel: &mut Channel, scale: i32) -> Result<(), ScaleError> {
+    answer(channel.refine_scale(scale))
 }
 
 fn restore_error(bytes: &[u8]) -> Option<RestoreError> {
@@ -86,6 +90,12 @@ fn written(range: (i64, i64), totals: Totals, open: Figures, closed: Figures) ->
         bytes.extend(tallies.map(i64::to_le_bytes).concat());
     }
     with_checksum(&bytes)
+}
+
+/// Turns a save of version 1 into one of version 2.
+fn with_closed_scale(save: &[u8], scale: i64) -> Vec<u8> {
+    let header = [2, 236].map(i64::to_le_bytes).concat();
+    with_checksum(&[&header, &save[16..224], &scale.to_le_bytes()].concat())
 }
 
 const NO_PERIOD: Figures = (0, 0, 0, None, [0; 4]);
@@ -252,4 +262,117 @@ fn readings_from_several_threads_are_each_billed_once_while_another_closes_and_r
     assert_eq!(statements.iter().map(|it| it.sum).sum::<i128>(), 60_000);
     assert_eq!(statements.iter().map(|it| it.count).sum::<i64>(), 30_000);
     assert_eq!(channel.totals().unwrap(), Totals { sum: 60_000, count: 30_000, scale: 0 });
+}
+
+#[test]
+fn a_finer_scale_takes_readings_that_were_too_precise_and_survives_a_restore() {
+    let mut channel = Channel::new(&ExponentRange { lowest: -6, highest: 0 }, -3).unwrap();
+    assert_eq!(record(&mut channel, 1234, -3), Ok(1234));
+    assert_eq!(record(&mut channel, -5, -1), Ok(-500));
+    assert_eq!(record(&mut channel, 12345, -4), Err(Refusal::TooPrecise));
+    assert_eq!(refine(&mut channel, -6), Ok(()));
+    let ends = Some((-500_000, 1_234_000));
+    assert_eq!(channel.statement().unwrap(), statement(-6, (1, 734_000, 2, ends, [0, 0, 1, 0])));
+    assert_eq!(channel.totals().unwrap(), Totals { sum: 734_000, count: 2, scale: -6 });
+
+    assert_eq!(record(&mut channel, 12345, -4), Ok(1_234_500));
+    assert_eq!(channel.poll(&Sensor(Some((7, -6)))).unwrap(), 7);
+    assert_eq!(record(&mut channel, 1, -7), Err(Refusal::ExponentOutOfRange));
+    let ends = Some((-500_000, 1_234_500));
+    assert_eq!(channel.statement().unwrap(), statement(-6, (1, 1_968_507, 4, ends, [1, 0, 1, 0])));
+
+    let save = channel.save().unwrap();
+    let coarser = Err(ScaleError::Coarser);
+    for (scale, outcome) in [(-6, Ok(())), (-5, coarser), (0, coarser)] {
+        assert_eq!(refine(&mut channel, scale), outcome);
+        assert_eq!(channel.save().unwrap(), save);
+    }
+
+    let mut restored = Channel::restore(&save).unwrap();
+    assert_eq!(record(&mut restored, 1, 0), Ok(1_000_000));
+    assert_eq!(close(&mut restored, 1), Ok(statement(-6, (1, 2_968_507, 5, ends, [1, 0, 1, 0]))));
+}
+
+#[test]
+fn the_scale_changes_twice_in_a_later_period() {
+    let mut channel = Channel::new(&ExponentRange { lowest: -4, highest: 0 }, 0).unwrap();
+    assert_eq!(record(&mut channel, 3, 0), Ok(3));
+    assert_eq!(close(&mut channel, 1), Ok(statement(0, (1, 3, 1, Some((3, 3)), [0; 4]))));
+    assert_eq!(record(&mut channel, 2, 0), Ok(2));
+    assert_eq!(refine(&mut channel, -1), Ok(()));
+    assert_eq!(refine(&mut channel, -2), Ok(()));
+    assert_eq!(record(&mut channel, 25, -2), Ok(25));
+    assert_eq!(close(&mut channel, 2), Ok(statement(-2, (2, 225, 2, Some((25, 200)), [0; 4]))));
+    assert_eq!(channel.totals().unwrap(), Totals { sum: 525, count: 3, scale: -2 });
+}
+
+#[test]
+fn an_empty_channel_goes_eighteen_places_finer() {
+    let mut channel = Channel::new(&ExponentRange { lowest: 0, highest: 0 }, 0).unwrap();
+    assert_eq!(refine(&mut channel, -18), Ok(()));
+    assert_eq!(channel.statement().unwrap(), empty(-18, 1));
+    assert_eq!(record(&mut channel, 9, 0), Ok(9_000_000_000_000_000_000));
+    assert_eq!(record(&mut channel, 10, 0), Err(Refusal::TooLarge));
+}
+
+#[test]
+fn a_statement_that_is_sent_again_after_a_change_of_scale_and_a_restart_is_the_same() {
+    let mut channel = Channel::restore(&sample_save()).unwrap();
+    assert_eq!(refine(&mut channel, -4), Ok(()));
+
+    let save = channel.save().unwrap();
+    let totals = Totals { sum: 39_340, count: 4, scale: -4 };
+    let second = (2, 12_000, 1, Some((12_000, 12_000)), [0, 0, 1, 0]);
+    assert_eq!(save, with_closed_scale(&written((-4, 0), totals.clone(), second, FIRST), -3));
+
+    let mut restored = Channel::restore(&save).unwrap();
+    assert_eq!(refine(&mut restored, -4), Ok(()));
+    assert_eq!(close(&mut restored, 1), Ok(statement(-3, FIRST)));
+
+    // With both periods at one scale again, version 1 will do.
+    assert_eq!(close(&mut restored, 2), Ok(statement(-4, second)));
+    let third = (3, 0, 0, None, [0; 4]);
+    assert_eq!(restored.save().unwrap(), written((-4, 0), totals, third, second));
+}
+
+#[test]
+fn each_reason_to_keep_the_scale_arrives_as_its_own_case() {
+    let mut channel = Channel::restore(&sample_save()).unwrap();
+    assert_eq!(refine(&mut channel, i32::MAX), Err(ScaleError::Coarser));
+    assert_eq!(refine(&mut channel, i32::MIN), Err(ScaleError::TotalTooLarge));
+    assert_eq!(refine(&mut channel, -19), Err(ScaleError::ReadingTooLarge));
+    assert_eq!(channel.save().unwrap(), sample_save());
+}
+
+#[test]
+fn readings_from_several_threads_keep_their_worth_while_another_changes_the_scale() {
+    let shared = Mutex::new(Channel::new(&ExponentRange { lowest: 0, highest: 0 }, 0).unwrap());
+    let mut statements = Vec::new();
+    thread::scope(|scope| {
+        for value in 1..=3 {
+            let shared = &shared;
+            scope.spawn(move || {
+                for _ in 0..10_000 {
+                    record(&mut shared.lock().unwrap(), value, 0).unwrap();
+                }
+            });
+        }
+
+        for places in 1..=18 {
+            // This spreads the changes among the readings.
+            while shared.lock().unwrap().totals().unwrap().count < i64::from(places) * 1000 {
+                thread::yield_now();
+            }
+
+            statements.push(close(&mut shared.lock().unwrap(), places.into()).unwrap());
+            refine(&mut shared.lock().unwrap(), -places).unwrap();
+        }
+    });
+
+    let channel = shared.into_inner().unwrap();
+    statements.push(channel.statement().unwrap());
+    let sum = 60_000 * 10i128.pow(18);
+    let worth = |it: &Statement| it.sum * 10i128.pow((it.scale + 18) as u32);
+    assert_eq!(statements.iter().map(worth).sum::<i128>(), sum);
+    assert_eq!(channel.totals().unwrap(), Totals { sum, count: 30_000, scale: -18 });
 }

@@ -269,6 +269,7 @@ fn a_poll_that_lacks_stack_loses_no_totals_and_128_kib_does_for_every_call() {
         assert_eq!(record(&mut milli_channel(), 12, -1), Ok(1200));
         assert_eq!(Reading { mantissa: 12, exponent: -1 }.to_scale(-3).unwrap(), 1200);
 
+        channel.refine_scale(-4).unwrap();
         let mut restored = Channel::restore(&channel.save().unwrap()).unwrap();
         assert_eq!(restored.close_period(1).unwrap(), channel.statement().unwrap());
     });
