@@ -430,14 +430,9 @@ proof fn stays_exact_when_finer(
   )
 
   (finest, next) = (min(scale, lowest), min(finer, lowest))
-  gained = sum - restored.sum_at(scale)
   power_of_sum(10, restored.scale - scale, scale - finer)
-  prove sum * Int(10).power(scale - finer) - restored.sum_at(finer)
-    == gained * Int(10).power(scale - finer)
   power_of_sum(10, scale - finer, finer - next)
   power_of_sum(10, scale - finest, finest - next)
-  prove gained * Int(10).power(scale - finer) * Int(10).power(finer - next)
-    == gained * Int(10).power(scale - finest) * Int(10).power(finest - next)
   sums_in_proportion(readings, finest, next)
 }
 

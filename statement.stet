@@ -137,8 +137,6 @@ pub fn totals_agree(sum: i128, count: Int, open: Statement, closed: Statement?) 
 
   earlier = i128(count) - open.count - last.count
   if earlier != 0 { return earlier > 0 and last.period > 1 }
-  proof sum_is_bounded(open)
-  proof sum_is_bounded(last)
   if last.scale == open.scale { return sum == open.sum + last.sum }
 
   // The closed period's share may be beyond an i128, but a tenth of it isn't.
