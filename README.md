@@ -191,7 +191,8 @@ will be refused as unknown and not as damaged, whatever its length. A save is in
   reading as too large.
 - A channel's sum is the exact sum of the readings that it accepted, and its count is how many. A
   restored channel adds those to the totals that were in its save.
-- No method of a channel drops a reading that it has accepted, or changes its range or its scale.
+- No method of a channel drops a reading that it has accepted or changes its range, and only
+  `refine_scale` changes its scale.
 - A channel never counts a reading whose exponent is out of range. `record` accepts every other
   reading that fits its scale, until the channel is full, and each refusal gives the right reason.
 - A poll that isn't aborted has asked the driver exactly once, and has accepted the answer or
@@ -200,10 +201,17 @@ will be refused as unknown and not as damaged, whatever its length. A save is in
 - An accepted reading is added to the open period's sum and count, and becomes its lowest or its
   highest just when it's beyond them.
 - A refused reading adds one to its reason's tally, up to 2^63 - 1, and changes nothing else.
-- Every accepted reading is billed in exactly one period. Each method either changes the totals and
-  the open period by the same amounts, or closes that period as it stood and opens an empty one. A
-  closed statement never changes.
+- Every accepted reading is billed in exactly one period. Each method either changes the worth and
+  the count of the totals and the open period by the same amounts, or closes that period as it stood
+  and opens an empty one. A closed statement never changes, even when the scale does.
 - `close_period` does what its table says for every number, and leaves the totals alone.
+- `refine_scale` is refused just when its table says, and then changes nothing. Nor does asking for
+  the channel's own scale. Otherwise the running sum and the open period's sum, lowest and highest
+  keep their exact worth, and no count, tally or period number changes.
+- After a change of scale, a channel that isn't full answers any reading just as a new one with its
+  range and that scale would. A scale that's refused as `ReadingTooLarge` is taken just after that
+  period is closed.
+- A channel that's new, or restored from version 1, saves 228 bytes until its scale changes.
 - Every save is at most 512 bytes, and restores to a channel with the same state in every field, so
   no later call can tell them apart.
 - A save that's cut short, added to, or changed in one byte is refused as damaged. Damage is
@@ -214,7 +222,7 @@ will be refused as unknown and not as damaged, whatever its length. A save is in
   channel at any scale, any answer in range gets through a poll, and no other call rejects its
   input.
 - Every call ends, as long as the driver returns.
-- `record` and `close_period` never allocate memory.
+- `record`, `close_period` and `refine_scale` never allocate memory.
 - No sum or product overflows, and nothing in the library panics, unless memory runs out or the
   driver is at fault.
 
@@ -238,4 +246,4 @@ each save as it's restored.
 test/hosts.sh runs the Rust tests against a release of the crate. The Stet tests also compare the
 library with a model that moves a decimal point through a string of digits, with ranges and scales
 near zero and near the ends of `i32`. Another model works out each statement from a plain list of
-that period's readings, and is compared across closes, saves and restores.
+that period's readings, and is compared across closes, changes of scale, saves and restores.
