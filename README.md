@@ -185,57 +185,71 @@ will be refused as unknown and not as damaged, whatever its length. A save is in
 - It's version 2, and the closed period's scale is finer than the channel's, or version 1 would do.
 
 ## What's proved
+**Readings**
 - Rescaling gives exactly the reading's value. It's refused only when no `i64` has that value, and
   the refusal says whether the reading is too large or too precise.
 - Rescaling to a finer scale and back returns the original, unless the first step reports the
   reading as too large.
-- A channel's sum is the exact sum of the readings that it accepted, and its count is how many. A
-  restored channel adds those to the totals that were in its save.
-- No method of a channel drops a reading that it has accepted or changes its range, and only
-  `refine_scale` changes its scale.
 - A channel never counts a reading whose exponent is out of range. `record` accepts every other
   reading that fits its scale, until the channel is full, and each refusal gives the right reason.
-- A poll that isn't aborted has asked the driver exactly once, and has accepted the answer or
-  refused it for the same reason that `record` would. The driver is always given the channel's own
-  range, and no other call asks it.
-- An accepted reading is added to the open period's sum and count, and becomes its lowest or its
-  highest just when it's beyond them.
+- A poll that isn't aborted asks the driver exactly once, and treats the answer as `record` would.
+  The driver is always given the channel's own range, and no other call asks it.
 - A refused reading adds one to its reason's tally, up to 2^63 - 1, and changes nothing else.
-- Every accepted reading is billed in exactly one period. Each method either changes the worth and
-  the count of the totals and the open period by the same amounts, or closes that period as it stood
-  and opens an empty one. A closed statement never changes, even when the scale does.
+
+**Totals and periods**
+- A channel's sum is the exact sum of the readings that it accepted, and its count is how many. A
+  restored channel adds those to the totals that were in its save.
+- No method of a channel drops an accepted reading or changes the range, and only `refine_scale`
+  changes the scale.
+- Every accepted reading is counted in exactly one period: the one that's open when it arrives. It
+  becomes that period's lowest or highest just when it's beyond them.
+- A period closes with the figures that it had, and the next opens empty. A closed statement never
+  changes, even when the scale does.
 - `close_period` does what its table says for every number, and leaves the totals alone.
-- `refine_scale` is refused just when its table says, and then changes nothing. Nor does asking for
-  the channel's own scale. Otherwise the running sum and the open period's sum, lowest and highest
-  keep their exact worth, and no count, tally or period number changes.
-- After a change of scale, a channel that isn't full answers any reading just as a new one with its
-  range and that scale would. A scale that's refused as `ReadingTooLarge` is taken just after that
-  period is closed.
-- A channel that's new, or restored from version 1, saves 228 bytes until its scale changes.
-- Every save is at most 512 bytes, and restores to a channel with the same state in every field, so
-  no later call can tell them apart.
+
+**A change of scale**
+- `refine_scale` is refused just when its table says. A refusal changes nothing, and nor does asking
+  for the scale that the channel already has.
+- The running sum and the open period's sum, lowest and highest keep their exact worth, and no
+  count, tally or period number changes.
+- Afterward, a channel that isn't full answers any reading just as a new one with its range and that
+  scale would.
+- A scale that's refused as `ReadingTooLarge` is accepted if you close the period and ask again
+  before another reading arrives.
+
+**Saves**
+- Every save restores, to a channel that answers all later calls as the saved one would have. For a
+  save from an earlier release, that also depends on the layout, which is only tested.
+- A save is 228 or 236 bytes. A channel that's new, or restored from version 1, saves 228 until its
+  scale changes.
 - A save that's cut short, added to, or changed in one byte is refused as damaged. Damage is
   reported before an unknown version, and that before inconsistent figures.
-- Any bytes are either refused, or give a channel whose figures agree with each other, and of which
-  all the other claims here hold. So a restored channel never overflows.
-- The run-time checks turn away no more than they should. Any range that isn't backward opens a
-  channel at any scale, any answer in range gets through a poll, and no other call rejects its
-  input.
-- Every call ends, as long as the driver returns.
-- `record`, `close_period` and `refine_scale` never allocate memory.
-- No sum or product overflows, and nothing in the library panics, unless memory runs out or the
-  driver is at fault.
+- Any bytes are either refused, or give a channel that keeps all of these rules from then on, and so
+  never overflows. That doesn't show that the save's totals were true. In version 2, if a period
+  before the last closed one had readings, almost any running sum passes.
 
-**Where the proofs stop:** they cover the Stet code, and not the driver or the generated code that
-passes values to and from Rust. They don't say what becomes of a channel when a poll is cut short by
-a driver's error, its panic or an out-of-range answer.
+**Every call**
+- Apart from the refusals above, no input is turned away but a backward range, or a driver's answer
+  that's out of range.
+- Every call ends, as long as the driver returns.
+- No sum or product overflows, and nothing in the library panics, unless the driver is at fault.
+- `record`, `close_period` and `refine_scale` never allocate memory.
+
+**Where the proofs stop:**
+- They cover the Stet code, and not the driver or the generated code that passes values to and from
+  Rust.
+- They assume that there's enough memory and stack. Running out of either can end the gateway.
+  **A poll is meant to need no spare memory, but today it needs some,** as REVIEWS.md shows.
+- They don't cover storing saves or sending statements. Whether each period is billed just once
+  across a crash depends on your gateway's order of closing, saving and sending.
 
 **Checked at run time:** each exponent as it arrives, that a new channel's range isn't backward, and
 each save as it's restored.
 
 **Only tested:**
-- A channel is unchanged and stays usable after a poll is aborted or its driver panics.
-- A poll needs no spare memory, so running short can't close its channel.
+- A channel is unchanged and stays usable after a poll is cut short by a driver's error, its panic
+  or an out-of-range answer.
+- A poll works under the tightest `stet::Limits::memory`. That's not a test of a full heap.
 - A channel's own methods are the only calls that edit it.
 - Each figure is at the offset that the layout gives, and a consistent save that's written by hand
   restores. That's only been run on one kind of machine.
