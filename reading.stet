@@ -60,6 +60,8 @@ export fn Reading.to_scale(self, scale: i32) -> Int fails Misfit {
     }
   }
 
+  claim never allocates
+
   places = Int(@exponent) - scale
   if places >= 0 {
     append_zeros(@mantissa, places) else fail :too_large

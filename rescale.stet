@@ -305,12 +305,15 @@ export fn Channel.totals(self) -> Totals {
     min(@scale, @range.lowest),
   )
 
+  claim never allocates
+
   Totals { sum: @sum, count: @count, scale: @scale }
 }
 
 // Returns the open period's statement so far.
 export fn Channel.statement(self) -> Statement {
   claim result == @open and result.scale == @scale
+  claim never allocates
 
   @open
 }

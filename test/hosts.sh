@@ -12,6 +12,17 @@ then
   exit 1
 fi
 
+# These are promised to need no spare memory. `never allocates` only covers their Stet code, and the
+# way in from Rust may allocate unless the call is lent (stet doc BIND-RUST.small).
+for call in Channel.record Channel.poll Channel.totals Channel.statement Channel.close_period \
+  Channel.refine_scale Reading.to_scale
+do
+  if ! grep -qxF "lending of $call" dist/rust/stet_interface.txt; then
+    echo "$call isn't lent, so it could end a gateway that has no spare memory" >&2
+    exit 1
+  fi
+done
+
 cargo test --offline --quiet --manifest-path hosts/rust/Cargo.toml
 cargo run --offline --quiet --manifest-path hosts/rust/Cargo.toml > dist/gateway.txt
 

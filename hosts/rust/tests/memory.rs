@@ -1,7 +1,9 @@
 //! Calls the built library on a heap that's used up.
 mod support;
 
-use stet_rescale::Tallies;
+use std::fmt::Debug;
+use std::thread;
+use stet_rescale::{Channel, Reading, Tallies};
 use support::{heap, started_channel, statement_with, Sensor};
 
 #[test]
@@ -13,4 +15,60 @@ fn a_sensor_is_sampled_with_no_spare_memory() {
 
     let refused = Tallies { too_precise: 1, ..Tallies::default() };
     assert_eq!(channel.statement().unwrap(), statement_with(refused));
+}
+
+/// Makes the call on channels with various pasts, and checks that a used-up heap changes neither its
+/// answer nor what it leaves in the channel. It's a thread's first call, and then its second.
+fn assert_needs_no_memory<T: Debug + Send>(call: impl Fn(&mut Channel) -> T + Sync) {
+    let pasts: [fn(&mut Channel); 5] = [
+        |_| {},
+        |channel| *channel = Channel::restore(&channel.save().unwrap()).unwrap(),
+        |channel| _ = channel.close_period(1).unwrap(),
+        |channel| _ = channel.poll(&Sensor(Some((12, -1)))).unwrap(),
+        |channel| _ = channel.poll(&Sensor(None)).unwrap_err(),
+    ];
+
+    for past in pasts {
+        let [mut starved, mut fed] = [started_channel(), started_channel()];
+        past(&mut starved);
+        past(&mut fed);
+
+        let twice = |channel: &mut Channel| [call(channel), call(channel)];
+        let answers = thread::scope(|scope| {
+            scope.spawn(|| heap::used_up(|| twice(&mut starved))).join().unwrap()
+        });
+        assert_eq!(format!("{answers:?}"), format!("{:?}", twice(&mut fed)));
+        assert_eq!(starved.save().unwrap(), fed.save().unwrap());
+    }
+}
+
+#[test]
+fn recording_and_rescaling_need_no_spare_memory() {
+    for mantissa in [i64::MIN, 0, 12, 12345] {
+        for exponent in -5..=1 {
+            let reading = Reading { mantissa, exponent };
+            assert_needs_no_memory(|channel| channel.record(&reading));
+            assert_needs_no_memory(|_| reading.to_scale(-3));
+        }
+    }
+}
+
+#[test]
+fn reading_the_figures_needs_no_spare_memory() {
+    assert_needs_no_memory(|channel| channel.totals());
+    assert_needs_no_memory(|channel| channel.statement());
+}
+
+#[test]
+fn closing_a_period_needs_no_spare_memory() {
+    for period in 0..=3 {
+        assert_needs_no_memory(|channel| channel.close_period(period));
+    }
+}
+
+#[test]
+fn changing_the_scale_needs_no_spare_memory() {
+    for scale in -45..=0 {
+        assert_needs_no_memory(|channel| channel.refine_scale(scale));
+    }
 }
