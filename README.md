@@ -70,9 +70,40 @@ If your driver panics during a poll, the panic unwinds to the caller of `poll`. 
 and the channel keeps its totals and stays usable, even inside a `Mutex` that the panic poisoned. A
 gateway that's built with `panic = "abort"` ends there instead, and has to restore its last save.
 
+**A poll needs spare memory.** With none, it ends the process, whatever the driver answers.
+
+If your gateway could meet that limit, ask the driver yourself and then record its answer, as `sample`
+in hosts/rust/src/lib.rs does:
+
+```rust
+match driver.read(range) {
+    Ok(reading) => match channel.record(&reading) {
+        Ok(units) => eprintln!("counted {units}"),
+        Err(why) => eprintln!("left out: {why}"),
+    },
+    Err(why) => eprintln!("no reading: {why}"),
+}
+```
+
+That gives the same figures as a poll, except that an answer that's out of range is refused and
+tallied like any other.
+
 Give a thread that calls the library 128 KiB of stack more than your own code needs. Rust's default
 is plenty. With less, a call may come back as `stet::Error::Call`, of kind `TooDeep`, and count
 nothing. A poll needs the most, and 64 KiB is too little for it.
+
+## With no spare memory
+These calls work on a heap that's used up, whether they succeed or refuse, and even as a thread's
+first call. They still need the stack that's given above.
+- `record`, `close_period` and `refine_scale`
+- `totals`, `statement` and `to_scale`
+
+**Anything else may end the process,** and so lose every channel's unsaved readings. That includes
+`poll`, `Channel::new`, `save`, `Channel::restore` and dropping a channel. So keep your channels, and
+put off saving until there's memory again.
+
+Your own code mustn't allocate either. Boxing an error does unless it has no data, whether that's in
+a driver or by a `?`.
 
 ## Billing periods
 A channel always has one open period, numbered from 1. Its `Statement` has its `period` and `scale`,
@@ -233,13 +264,13 @@ will be refused as unknown and not as damaged, whatever its length. A save is in
   that's out of range.
 - Every call ends, as long as the driver returns.
 - No sum or product overflows, and nothing in the library panics, unless the driver is at fault.
-- `record`, `close_period` and `refine_scale` never allocate memory.
+- The Stet code of `record`, `close_period`, `refine_scale`, `totals`, `statement` and `to_scale`
+  never allocates memory. That calling them from Rust doesn't either is only tested.
 
 **Where the proofs stop:**
 - They cover the Stet code, and not the driver or the generated code that passes values to and from
   Rust.
 - They assume that there's enough memory and stack. Running out of either can end the gateway.
-  **A poll is meant to need no spare memory, but today it needs some,** as REVIEWS.md shows.
 - They don't cover storing saves or sending statements. Whether each period is billed just once
   across a crash depends on your gateway's order of closing, saving and sending.
 
@@ -249,6 +280,7 @@ each save as it's restored.
 **Only tested:**
 - A channel is unchanged and stays usable after a poll is cut short by a driver's error, its panic
   or an out-of-range answer.
+- What's said to need no spare memory works when `malloc` and `mmap` refuse every request.
 - A poll works under the tightest `stet::Limits::memory`. That's not a test of a full heap.
 - A channel's own methods are the only calls that edit it.
 - Each figure is at the offset that the layout gives, and a consistent save that's written by hand

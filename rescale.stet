@@ -267,6 +267,9 @@ fn tally(edit tallies: Tallies, reason: Refusal) -> Refusal {
 // Asks the driver for one reading, and records it. If the driver fails, or answers with an exponent
 // that's out of range, the call is aborted. The channel stays open and unchanged, so that isn't
 // tallied.
+//
+// It needs spare memory, and ends the process if there's none. Asking the driver yourself and then
+// calling `record` needs none.
 export fn Channel.poll(edit self) -> Int fails Refusal {
   claim Driver.read.calls.size == 1
 

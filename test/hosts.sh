@@ -14,7 +14,7 @@ fi
 
 # These are promised to need no spare memory. `never allocates` only covers their Stet code, and the
 # way in from Rust may allocate unless the call is lent (stet doc BIND-RUST.small).
-for call in Channel.record Channel.poll Channel.totals Channel.statement Channel.close_period \
+for call in Channel.record Channel.totals Channel.statement Channel.close_period \
   Channel.refine_scale Reading.to_scale
 do
   if ! grep -qxF "lending of $call" dist/rust/stet_interface.txt; then

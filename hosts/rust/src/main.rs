@@ -1,15 +1,19 @@
-//! A small gateway with two channels. It passes each reading to the library, reports the ones that
-//! are refused, and prints the totals. Then it bills them, and recovers from a pretended crash.
+//! A small gateway with two channels. It samples their sensors, reports the readings that are
+//! refused, and prints the totals. Then it bills them, and recovers from a pretended crash.
+use gateway::sample;
 use std::error::Error;
 use std::fs::{self, File};
 use std::io::{self, Write};
 use std::path::Path;
-use stet_rescale::{stet, Channel, ExponentRange, Reading, Statement};
+use stet_rescale::{stet, Channel, Driver, ExponentRange, Reading, Statement};
 
 const VOLTS: usize = 0;
 const WATT_HOURS: usize = 1;
 
-/// Stands in for the driver. Each entry is a channel, a mantissa and an exponent.
+const RANGES: [ExponentRange; 2] =
+    [ExponentRange { lowest: -4, highest: 0 }, ExponentRange { lowest: 0, highest: 6 }];
+
+/// What the sensors show, in turn. Each entry is a channel, a mantissa and an exponent.
 const READINGS: [(usize, i64, i32); 8] = [
     (VOLTS, 1234, -3),
     (WATT_HOURS, 9_000_000_000, 6),
@@ -21,21 +25,26 @@ const READINGS: [(usize, i64, i32); 8] = [
     (VOLTS, -340, -4),
 ];
 
+/// Stands in for the driver of a sensor that shows this reading.
+struct Sensor(Reading);
+
+impl Driver for Sensor {
+    fn read(&self, _range: ExponentRange) -> Result<Reading, stet::BoxError> {
+        Ok(self.0)
+    }
+}
+
 fn main() -> Result<(), Box<dyn Error>> {
     // Both channels count in thousandths, whatever their drivers' ranges.
     let mut channels = [
-        ("volts", Channel::new(&ExponentRange { lowest: -4, highest: 0 }, -3)?),
-        ("watt-hours", Channel::new(&ExponentRange { lowest: 0, highest: 6 }, -3)?),
+        ("volts", Channel::new(&RANGES[VOLTS], -3)?),
+        ("watt-hours", Channel::new(&RANGES[WATT_HOURS], -3)?),
     ];
 
     for (index, mantissa, exponent) in READINGS {
         let (name, channel) = &mut channels[index];
-        match channel.record(&Reading { mantissa, exponent }) {
-            Ok(_) => {}
-            Err(stet::Error::Failed(why)) => {
-                println!("{name}: left out {mantissa}e{exponent}: {why}")
-            }
-            Err(other) => return Err(other.into()),
+        if let Err(miss) = sample(channel, RANGES[index], &Sensor(Reading { mantissa, exponent })) {
+            println!("{name}: {miss}");
         }
     }
 

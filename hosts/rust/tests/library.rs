@@ -127,7 +127,7 @@ fn a_bad_driver_aborts_the_poll_but_the_totals_survive() {
 }
 
 #[test]
-fn a_poll_needs_no_spare_memory() {
+fn a_poll_works_under_the_tightest_memory_limit() {
     let mut channel = milli_channel();
 
     // One byte is the tightest limit, since zero means that there's none.

@@ -1,20 +1,36 @@
 //! Calls the built library on a heap that's used up.
 mod support;
 
+use gateway::{sample, Miss};
 use std::fmt::Debug;
 use std::thread;
-use stet_rescale::{Channel, Reading, Tallies};
-use support::{heap, started_channel, statement_with, Sensor};
+use stet_rescale::{stet, Channel, Reading, Refusal, Tallies};
+use support::{heap, started_channel, statement_with, Sensor, RANGE};
 
 #[test]
 fn a_sensor_is_sampled_with_no_spare_memory() {
     let mut channel = started_channel();
-    let answers = [Some((12, -1)), Some((12345, -4)), None];
-    let units = heap::used_up(|| answers.map(|answer| channel.poll(&Sensor(answer)).ok()));
-    assert_eq!(units, [Some(1200), None, None]);
+    let mut starved = |answer| heap::used_up(|| sample(&mut channel, RANGE, &Sensor(answer)));
+    assert!(matches!(starved(Some((12, -1))), Ok(1200)));
+    assert_eq!(refusal(starved(Some((12345, -4)))), Refusal::TooPrecise);
+    assert!(matches!(starved(None), Err(Miss::NoAnswer(_))));
 
     let refused = Tallies { too_precise: 1, ..Tallies::default() };
     assert_eq!(channel.statement().unwrap(), statement_with(refused));
+
+    // An answer that's out of range is tallied, where it would abort a poll.
+    let outcome = heap::used_up(|| sample(&mut channel, RANGE, &Sensor(Some((1, 1)))));
+    assert_eq!(refusal(outcome), Refusal::ExponentOutOfRange);
+
+    let refused = Tallies { exponent_out_of_range: 1, ..refused };
+    assert_eq!(channel.statement().unwrap(), statement_with(refused));
+}
+
+fn refusal(outcome: Result<i64, Miss>) -> Refusal {
+    match outcome {
+        Err(Miss::LeftOut(_, stet::Error::Failed(why))) => why,
+        other => panic!("{other:?} isn't a refusal"),
+    }
 }
 
 /// Makes the call on channels with various pasts, and checks that a used-up heap changes neither its
