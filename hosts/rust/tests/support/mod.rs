@@ -1,4 +1,6 @@
 //! What the tests of a gateway in hard conditions share.
+#![allow(dead_code)] // Each test file uses only some of it.
+pub mod coroutine;
 pub mod heap;
 
 use stet_rescale::{stet, Channel, Driver, ExponentRange, Reading, Statement, Tallies};

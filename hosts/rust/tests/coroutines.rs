@@ -1,0 +1,47 @@
+//! Calls the built library from coroutines that each have their own stack and channel.
+mod support;
+
+use stet_rescale::{stet, Channel, Driver, ExponentRange, Reading, Tallies};
+use support::coroutine::{pause, Coroutine};
+use support::{started_channel, statement_with};
+
+/// Yields once, as if waiting for its sensor, and then answers 12e-1.
+struct SlowSensor;
+
+impl Driver for SlowSensor {
+    fn read(&self, _range: ExponentRange) -> Result<Reading, stet::BoxError> {
+        pause();
+        Ok(Reading { mantissa: 12, exponent: -1 })
+    }
+}
+
+/// Has `N` coroutines make the call, resumes them in the given order, and returns each one's channel
+/// and answer.
+fn in_turns<const N: usize, T: Send>(
+    turns: &[usize],
+    call: impl Fn(&mut Channel) -> T + Sync,
+) -> [(Channel, T); N] {
+    let call = &call;
+    let mut work = [(); N].map(|()| (started_channel(), None));
+    let mut coroutines =
+        work.each_mut().map(|(channel, answer)| Coroutine::new(|| *answer = Some(call(channel))));
+    for &turn in turns {
+        coroutines[turn].resume();
+    }
+
+    drop(coroutines);
+    work.map(|(channel, answer)| (channel, answer.unwrap()))
+}
+
+fn assert_all_counted<const N: usize>(turns: &[usize]) {
+    for (channel, answer) in in_turns::<N, _>(turns, |channel| channel.poll(&SlowSensor)) {
+        assert!(matches!(answer, Ok(1200)), "{answer:?} in the order {turns:?}");
+        assert_eq!(channel.statement().unwrap(), statement_with(Tallies::default()));
+    }
+}
+
+#[test]
+fn two_coroutines_both_count_their_readings() {
+    assert_all_counted::<2>(&[0, 1, 1, 0]);
+    assert_all_counted::<2>(&[0, 1, 0, 1]);
+}
