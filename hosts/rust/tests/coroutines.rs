@@ -45,3 +45,21 @@ fn two_coroutines_both_count_their_readings() {
     assert_all_counted::<2>(&[0, 1, 1, 0]);
     assert_all_counted::<2>(&[0, 1, 0, 1]);
 }
+
+/// Every order in which three coroutines can each have two turns.
+fn every_order() -> Vec<[usize; 6]> {
+    let all = (0..3usize.pow(6)).map(|n| [0, 1, 2, 3, 4, 5].map(|at| n / 3usize.pow(at) % 3));
+    let is_fair = |turns: &[usize; 6]| {
+        (0..3).all(|who| turns.iter().filter(|&&turn| turn == who).count() == 2)
+    };
+    let orders: Vec<_> = all.filter(is_fair).collect();
+    assert_eq!(orders.len(), 90);
+    orders
+}
+
+#[test]
+fn no_order_of_three_coroutines_loses_a_good_reading() {
+    for turns in every_order() {
+        assert_all_counted::<3>(&turns);
+    }
+}
