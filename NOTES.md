@@ -17,7 +17,8 @@
 5. Rescaling to a finer scale and back returns the original value, unless the reading is reported as
    too large for the finer one.
 6. A reading that's in range and fits the scale is never turned away while the count has room and
-   the calling thread has enough stack.
+   the calling thread has enough stack. A poll also needs spare memory, and may be aborted if it
+   overlaps another on its thread.
 7. A driver that fails, panics or answers out of range never costs a channel its totals, as long as
    the gateway's process lives.
 8. Every accepted reading is billed in exactly one period: the sums and counts of all closed periods
@@ -27,8 +28,9 @@
    have.
 10. No bytes can make restoring crash, or give a channel that later overflows.
 11. A save that's cut short, added to, or changed in one byte is refused as damaged.
-12. Recording, closing, changing the scale, reading the figures and rescaling a reading need no spare
-    memory, given enough stack. A poll does need some, so the demo asks the driver and then records.
+12. Recording, closing, changing the scale, reading the figures and rescaling a reading need no
+    spare memory, given enough stack. A poll does need some, so the demo asks the driver and then
+    records.
 13. A change of scale never alters a count, a tally, the open period's number or what any figure is
     worth. One that's refused changes nothing.
 14. After a change of scale, each reading is judged and rescaled just as if the channel had been

@@ -70,10 +70,14 @@ If your driver panics during a poll, the panic unwinds to the caller of `poll`. 
 and the channel keeps its totals and stays usable, even inside a `Mutex` that the panic poisoned. A
 gateway that's built with `panic = "abort"` ends there instead, and has to restore its last save.
 
-**A poll needs spare memory.** With none, it ends the process, whatever the driver answers.
+A poll has limits that `record` doesn't:
+- **It needs spare memory.** With none, it ends the process, whatever the driver answers.
+- **Polls mustn't overlap on one thread,** as they do if coroutines yield inside their drivers.
+  Unless the last to begin is always the first to end, any of them may come back as `Aborted`, with
+  its good reading neither counted nor tallied.
 
-If your gateway could meet that limit, ask the driver yourself and then record its answer, as `sample`
-in hosts/rust/src/lib.rs does:
+If your gateway could meet one of those, ask the driver yourself and then record its answer, as
+`sample` in hosts/rust/src/lib.rs does:
 
 ```rust
 match driver.read(range) {
@@ -99,8 +103,8 @@ first call. They still need the stack that's given above.
 - `totals`, `statement` and `to_scale`
 
 **Anything else may end the process,** and so lose every channel's unsaved readings. That includes
-`poll`, `Channel::new`, `save`, `Channel::restore` and dropping a channel. So keep your channels, and
-put off saving until there's memory again.
+`poll`, `Channel::new`, `save`, `Channel::restore` and dropping a channel. So keep your channels,
+and put off saving until there's memory again.
 
 Your own code mustn't allocate either. Boxing an error does unless it has no data, whether that's in
 a driver or by a `?`.
@@ -260,8 +264,8 @@ will be refused as unknown and not as damaged, whatever its length. A save is in
   before the last closed one had readings, almost any running sum passes.
 
 **Every call**
-- Apart from the refusals above, no input is turned away but a backward range, or a driver's answer
-  that's out of range.
+- Apart from the refusals above, the Stet code turns no input away but a backward range, or a
+  driver's answer that's out of range. The runtime around it also has the limits of a poll, above.
 - Every call ends, as long as the driver returns.
 - No sum or product overflows, and nothing in the library panics, unless the driver is at fault.
 - The Stet code of `record`, `close_period`, `refine_scale`, `totals`, `statement` and `to_scale`
@@ -281,6 +285,8 @@ each save as it's restored.
 - A channel is unchanged and stays usable after a poll is cut short by a driver's error, its panic
   or an out-of-range answer.
 - What's said to need no spare memory works when `malloc` and `mmap` refuse every request.
+- Asking the driver and then recording counts each reading, in any order of three coroutines. Polls
+  that are aborted for overlapping leave their channels unchanged.
 - A poll works under the tightest `stet::Limits::memory`. That's not a test of a full heap.
 - A channel's own methods are the only calls that edit it.
 - Each figure is at the offset that the layout gives, and a consistent save that's written by hand

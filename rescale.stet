@@ -268,8 +268,8 @@ fn tally(edit tallies: Tallies, reason: Refusal) -> Refusal {
 // that's out of range, the call is aborted. The channel stays open and unchanged, so that isn't
 // tallied.
 //
-// It needs spare memory, and ends the process if there's none. Asking the driver yourself and then
-// calling `record` needs none.
+// It needs spare memory, and ends the process if there's none. Polls that overlap on one thread may
+// be aborted. Asking the driver yourself and then calling `record` has neither limit.
 export fn Channel.poll(edit self) -> Int fails Refusal {
   claim Driver.read.calls.size == 1
 

@@ -9,7 +9,8 @@ pub enum Miss {
     LeftOut(Reading, stet::Error<Refusal>),
 }
 
-/// Does the job of `Channel::poll`, and needs no spare memory unless the driver does.
+/// Does the job of `Channel::poll`, but needs no spare memory unless the driver does, and lets the
+/// driver yield to other coroutines.
 pub fn sample(
     channel: &mut Channel,
     range: ExponentRange,

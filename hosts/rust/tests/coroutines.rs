@@ -1,9 +1,10 @@
 //! Calls the built library from coroutines that each have their own stack and channel.
 mod support;
 
+use gateway::sample;
 use stet_rescale::{stet, Channel, Driver, ExponentRange, Reading, Tallies};
 use support::coroutine::{pause, Coroutine};
-use support::{started_channel, statement_with};
+use support::{started_channel, statement_with, RANGE};
 
 /// Yields once, as if waiting for its sensor, and then answers 12e-1.
 struct SlowSensor;
@@ -34,7 +35,7 @@ fn in_turns<const N: usize, T: Send>(
 }
 
 fn assert_all_counted<const N: usize>(turns: &[usize]) {
-    for (channel, answer) in in_turns::<N, _>(turns, |channel| channel.poll(&SlowSensor)) {
+    for (channel, answer) in in_turns::<N, _>(turns, |it| sample(it, RANGE, &SlowSensor)) {
         assert!(matches!(answer, Ok(1200)), "{answer:?} in the order {turns:?}");
         assert_eq!(channel.statement().unwrap(), statement_with(Tallies::default()));
     }
@@ -61,5 +62,24 @@ fn every_order() -> Vec<[usize; 6]> {
 fn no_order_of_three_coroutines_loses_a_good_reading() {
     for turns in every_order() {
         assert_all_counted::<3>(&turns);
+    }
+}
+
+#[test]
+fn polls_that_end_in_the_reverse_of_the_order_that_they_began_are_counted() {
+    for (channel, answer) in in_turns::<3, _>(&[0, 1, 2, 2, 1, 0], |it| it.poll(&SlowSensor)) {
+        assert_eq!(answer.unwrap(), 1200);
+        assert_eq!(channel.statement().unwrap(), statement_with(Tallies::default()));
+    }
+}
+
+#[test]
+fn polls_that_end_out_of_turn_are_aborted_and_change_nothing() {
+    for (channel, answer) in in_turns::<3, _>(&[0, 1, 2, 0, 1, 2], |it| it.poll(&SlowSensor)) {
+        let Err(stet::Error::Call(error)) = answer else {
+            panic!("{answer:?} should be an abort");
+        };
+        assert_eq!(error.kind, stet::ErrorKind::Aborted);
+        assert_eq!(channel.save().unwrap(), started_channel().save().unwrap());
     }
 }
