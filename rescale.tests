@@ -172,6 +172,13 @@ fn expect_scale_refused(edit channel: Channel, scale: i32, why: ScaleError) {
   expect channel.save() == before
 }
 
+test "a mistyped scale is refused, and the channel can still take the one that was meant" {
+  var channel = Channel.new(ExponentRange { lowest: -6, highest: 6 }, -3)
+  expect channel.refine_scale(-60) fails _
+  channel.refine_scale(-6)
+  expect channel.record(reading_of(7, -6)) == 7
+}
+
 test "a reading that's too large for a finer scale only holds it up until its period is closed" {
   sign = each(1, -1)
   var channel = milli_channel()
