@@ -120,6 +120,10 @@ pub type Channel {
   // A channel keeps the range that it was given, and only one method changes its scale.
   claim every method { @range == old @range }
   claim every method except [refine_scale] { @scale == old @scale }
+  // A change of scale can't be undone, so it never leaves a channel that can only count zeros.
+  claim every method {
+    if @scale != old @scale { @range.has_reading_that_fits(@scale) }
+  }
   // While its scale stays the same, a channel never comes to need version 2 of a save.
   claim every method {
     if @scale == old @scale and (old self).fits_version_1() { @fits_version_1() }
@@ -143,6 +147,15 @@ pub type Channel {
   }
 
 pub spec fn Channel.has_range(self, range: ExponentRange) -> Bool { @range == range }
+
+// Whether any reading in the range, other than zero, can be represented at the scale.
+spec fn ExponentRange.has_reading_that_fits(self, scale: Int) -> Bool {
+  any reading: Reading {
+    (reading.mantissa != 0 and @lowest <= reading.exponent <= @highest)
+      and not reading.is_too_large(scale)
+      and not reading.is_too_precise(scale)
+  }
+}
 
 // The sum in units of 10^`finer`.
 spec fn Totals.sum_at(self, finer: Int) -> Int { @sum * Int(10).power(@scale - finer) }
