@@ -1,11 +1,10 @@
 # Notes
 
 ## Open questions
-- **What if a figure doesn't fit the finer unit?** The ticket only names a coarser scale as a reason
-  to refuse. But rules 2, 4 and 6 can't be kept if the open period's lowest or highest would pass an
-  `i64`, or if the running sum would leave an `i128` no room for the readings that the channel can
-  still count. So just those changes are refused too. A large reading in a closed period is no
-  obstacle in itself.
+- **Should a finer scale that's still far above the range be refused?** The ticket only counts
+  scales 19 or more below the lowest exponent. But nothing but zero fits one that's 19 or more above
+  the highest either, as on going from 60 to 30 with the range -6 to 6. Accepting that would break
+  rule 15, so it's refused too, and the reason is called `NothingFits` and not "too fine".
 
 ## Rules that must always hold
 1. A reading whose exponent is outside its channel's declared range is never counted.
@@ -35,6 +34,7 @@
     worth. One that's refused changes nothing.
 14. After a change of scale, each reading is judged and rescaled just as if the channel had been
     made with the new scale.
+15. After a change to a finer scale, some reading in range other than zero fits the channel.
 
 ## Other rules
 - A reading with more than one fault is refused, and tallied, for the first of these: its exponent,

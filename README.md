@@ -156,6 +156,7 @@ every start. A change that's refused changes nothing.
 | `ScaleError` | When, in this order |
 |-|-|
 | `Coarser` | The scale is a higher number than the channel's. |
+| `NothingFits` | No reading in the range but zero could fit the new scale. That's a scale 19 or more below the lowest exponent, or 19 or more above the highest. |
 | `TotalTooLarge` | In the new unit, the running sum could pass an `i128` before the channel is full. That takes a sum of more than 2^126 units, or about 8.5e37, either side of zero. |
 | `ReadingTooLarge` | The open period's lowest or highest wouldn't fit an `i64` in the new unit. Try again just after you've closed that period. |
 
@@ -245,6 +246,8 @@ will be refused as unknown and not as damaged, whatever its length. A save is in
 **A change of scale**
 - `refine_scale` is refused just when its table says. A refusal changes nothing, and nor does asking
   for the scale that the channel already has.
+- After a change, some reading in range other than zero fits the channel. `Channel::new` and
+  `Channel::restore` don't ask that of a scale.
 - The running sum and the open period's sum, lowest and highest keep their exact worth, and no
   count, tally or period number changes.
 - Afterward, a channel that isn't full answers any reading just as a new one with its range and that

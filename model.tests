@@ -23,6 +23,19 @@ pub fn move_point(mantissa: Int, exponent: Int, scale: Int) -> Outcome {
   if digits.to_int() is some(units) { :units(units) } else { :too_large }
 }
 
+// Tries each exponent with a 1 and every number of zeros that a mantissa has room for.
+pub fn only_zero_fits(lowest: Int, highest: Int, scale: Int) -> Bool {
+  for exponent in lowest..=highest {
+    var digits = "1"
+    while digits.to_int() is some(mantissa) {
+      if move_point(mantissa, exponent, scale) is :units(_) { return false }
+      digits.push('0')
+    }
+  }
+
+  true
+}
+
 // A plain version of a channel's billing. It keeps every reading that each period was given, and
 // works out a statement from them each time that it's asked. The last period is the open one.
 pub data Ledger { lowest: Int, highest: Int, periods: List<Period> }
@@ -46,6 +59,7 @@ pub fn Ledger.close(edit self, period: Int) -> Statement? {
 // Returns the name of the reason, if the scale is refused.
 pub fn Ledger.refine(edit self, scale: i32) -> Text? {
   if scale > @scale() { return "coarser" }
+  if scale < @scale() and only_zero_fits(@lowest, @highest, scale) { return "nothing_fits" }
 
   (sum, count) = @totals()
   finer = move_sum(sum, @scale(), scale) else return "total_too_large"

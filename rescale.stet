@@ -75,6 +75,9 @@ CloseError is Shown {
 pub type ScaleError =
   // The scale is a higher number than the channel's.
   | coarser
+  // No reading in the channel's range but zero could fit the scale, as it's 19 or more below the
+  // lowest exponent, or as far above the highest.
+  | nothing_fits
   // In the new unit, the running sum could pass a signed 128-bit integer before the channel is
   // full.
   | total_too_large
@@ -86,6 +89,7 @@ ScaleError is Shown {
   fn text(self) -> Text {
     match self {
       :coarser => "that scale is coarser than the channel's"
+      :nothing_fits => "no reading in the channel's range but zero could fit that scale"
       :total_too_large => "the channel's running total is too large for that scale"
       :reading_too_large => "a reading in the open period is too large for that scale"
     }
@@ -377,6 +381,8 @@ export fn Channel.refine_scale(edit self, scale: i32) fails ScaleError {
 
   claim if scale > was.scale {
     fails :coarser
+  } else if scale < was.scale and not was.range.has_reading_that_fits(scale) {
+    fails :nothing_fits
   } else if not has_room(exact_sum, was.count) {
     fails :total_too_large
   } else if was.open.has_too_large(scale) {
@@ -393,6 +399,7 @@ export fn Channel.refine_scale(edit self, scale: i32) fails ScaleError {
   claim never allocates
 
   if scale > @scale { fail :coarser }
+  if scale < @scale and not @range.can_reach(scale) { fail :nothing_fits }
   sum = finer_sum(@sum, Int(@scale) - scale) else fail :total_too_large
   if not leaves_room(sum, @count) { fail :total_too_large }
   open = @open.refined(scale) else fail :reading_too_large
@@ -402,6 +409,30 @@ export fn Channel.refine_scale(edit self, scale: i32) fails ScaleError {
   @scale = scale
   @sum = sum
   @open = open
+}
+
+// Whether the scale is within 18 places of the range. No higher power of ten fits in an Int.
+fn ExponentRange.can_reach(self, scale: i32) -> Bool {
+  claim result == @has_reading_that_fits(scale)
+
+  nearest = scale.clamp(@lowest, @highest)
+  if (Int(scale) - nearest).abs() > 18 { return false }
+
+  // At the nearest exponent, either 1 fits or the mantissa that's worth one unit does.
+  proof fits_in_range(self, scale, Reading {
+    mantissa: Int(10).power(max(scale - nearest, 0)),
+    exponent: nearest,
+  })
+
+  true
+}
+
+// Names the reading that shows that one fits.
+proof fn fits_in_range(range: ExponentRange, scale: Int, reading: Reading) {
+  require reading.mantissa != 0, range.lowest <= reading.exponent <= range.highest
+  require not reading.is_too_large(scale), not reading.is_too_precise(scale)
+
+  claim range.has_reading_that_fits(scale)
 }
 
 // Adding a reading's units to an exact sum gives an exact sum again.

@@ -3,6 +3,11 @@ import ./model
 // Counts in thousandths, and takes exponents from -4 to 2.
 fn milli_channel() -> Channel { Channel.new(ExponentRange { lowest: -4, highest: 2 }, -3) }
 
+// The same, but with a range that reaches every finer scale.
+fn deep_channel() -> Channel {
+  Channel.new(ExponentRange { lowest: i32.min_value(), highest: 2 }, -3)
+}
+
 fn reading_of(mantissa: Int, exponent: i32) -> Reading { Reading { mantissa, exponent } }
 
 // A milli_channel that has accepted `count` readings of `units` each.
@@ -174,9 +179,68 @@ fn expect_scale_refused(edit channel: Channel, scale: i32, why: ScaleError) {
 
 test "a mistyped scale is refused, and the channel can still take the one that was meant" {
   var channel = Channel.new(ExponentRange { lowest: -6, highest: 6 }, -3)
-  expect channel.refine_scale(-60) fails _
+  expect channel.refine_scale(-60) fails :nothing_fits
   channel.refine_scale(-6)
   expect channel.record(reading_of(7, -6)) == 7
+}
+
+test "a scale can go 18 places below the range, and no further" {
+  var channel = Channel.new(ExponentRange { lowest: -6, highest: 6 }, -3)
+  expect_scale_refused(edit channel, each(-60, -25, i32.min_value()), :nothing_fits)
+  channel.refine_scale(-24)
+  expect channel.record(reading_of(9, -6)) == 9_000_000_000_000_000_000
+  expect channel.record(reading_of(10, -6)) fails :too_large
+  expect_scale_refused(edit channel, -25, :nothing_fits)
+}
+
+test "a scale that nothing fits is refused for that, and not for the channel's figures" {
+  var channel = Channel.new(ExponentRange { lowest: -6, highest: 6 }, -3)
+  _ = channel.record(reading_of(1, 0))
+  expect_scale_refused(edit channel, -60, :nothing_fits)
+  expect_scale_refused(edit channel, -24, :reading_too_large)
+
+  _ = channel.close_period(1)
+  expect_scale_refused(edit channel, -25, :nothing_fits)
+  channel.refine_scale(-24)
+  expect channel.totals() == Totals { sum: i128.parse("1" + "0".repeat(24)), count: 1, scale: -24 }
+}
+
+test "a channel can still be made, restored and kept at a scale that nothing fits" {
+  var channel = Channel.restore(Channel.new(ExponentRange { lowest: -6, highest: 6 }, -60).save())
+  channel.refine_scale(-60)
+  expect_scale_refused(edit channel, -59, :coarser)
+  expect_scale_refused(edit channel, -61, :nothing_fits)
+}
+
+test "a finer scale is refused while it's still 19 places above the range" {
+  var channel = Channel.new(ExponentRange { lowest: -6, highest: 6 }, 60)
+  channel.refine_scale(60)
+  expect_scale_refused(edit channel, each(59, 25), :nothing_fits)
+  channel.refine_scale(24)
+  expect channel.record(reading_of(1_000_000_000_000_000_000, 6)) == 1
+}
+
+test "the limit on a scale holds at the ends of i32" {
+  (bottom, top) = (i32.min_value(), i32.max_value())
+  var channel = Channel.new(ExponentRange { lowest: top, highest: top }, top)
+  expect_scale_refused(edit channel, each(bottom, 2_147_483_628), :nothing_fits)
+  channel.refine_scale(2_147_483_629)
+  expect channel.record(reading_of(1, top)) == 1_000_000_000_000_000_000
+
+  channel = Channel.new(ExponentRange { lowest: bottom, highest: 0 }, 0)
+  channel.refine_scale(bottom)
+}
+
+test "an empty channel takes just the finer scales that some reading fits" {
+  (lowest, highest) = each((-6, 6), (0, 0), (-9, -8), (3, 5))
+  for scale in -30..=30 {
+    var channel = Channel.new(ExponentRange { lowest: i32(lowest), highest: i32(highest) }, 31)
+    if model.only_zero_fits(lowest, highest, scale) {
+      expect_scale_refused(edit channel, i32(scale), :nothing_fits)
+    } else {
+      channel.refine_scale(i32(scale))
+    }
+  }
 }
 
 test "a reading that's too large for a finer scale only holds it up until its period is closed" {
@@ -201,7 +265,7 @@ test "a finer scale has to leave the total room for every reading that can still
   // One reading leaves room for a sum of about 8.507e37.
   sign = each(1, -1)
   (mantissa, fits) = each((8507, true), (8508, false), (17_015, false))
-  var channel = milli_channel()
+  var channel = deep_channel()
   _ = channel.record(reading_of(sign * mantissa, -3))
   if not fits { expect_scale_refused(edit channel, -37, :total_too_large) }
 
@@ -234,7 +298,7 @@ test "a total of zero goes from one end of i32 to the other" {
 
 test "a full channel takes a finer scale, even if its closed period's share passes an i128" {
   most = Int.max_value()
-  var channel = milli_channel()
+  var channel = deep_channel()
   _ = channel.record(reading_of(2, -3))
   closed = channel.close_period(1)
 
@@ -262,6 +326,7 @@ test "a full channel takes a finer scale, even if its closed period's share pass
 test "each reason not to change the scale says what went wrong" {
   expect ScaleError.all.map(error => error.text()) == [
     "that scale is coarser than the channel's",
+    "no reading in the channel's range but zero could fit that scale",
     "the channel's running total is too large for that scale",
     "a reading in the open period is too large for that scale",
   ]
@@ -436,16 +501,17 @@ test "billing agrees with a plain list of what each period was given" (
   scale: Nearby,
   steps: List<Step>,
 ) {
-  expect_plain_billing(scale, steps.filter(step => step is not :refine(_)))
+  expect_plain_billing(-4, scale, steps.filter(step => step is not :refine(_)))
 }
 
 test "billing agrees with a plain list across changes of scale" (scale: Nearby, steps: List<Step>) {
-  expect_plain_billing(scale, steps)
+  // The second range reaches every scale, so that only the figures can hold a change up.
+  expect_plain_billing(each(-4, -27), scale, steps)
 }
 
-fn expect_plain_billing(scale: i32, steps: [Step]) {
-  var channel = Channel.new(ExponentRange { lowest: -4, highest: 2 }, scale)
-  var ledger = model.Ledger { lowest: -4, highest: 2, periods: [model.Period { scale }] }
+fn expect_plain_billing(lowest: i32, scale: i32, steps: [Step]) {
+  var channel = Channel.new(ExponentRange { lowest, highest: 2 }, scale)
+  var ledger = model.Ledger { lowest, highest: 2, periods: [model.Period { scale }] }
   for step in steps {
     open = ledger.periods.size
     match step {
@@ -454,7 +520,7 @@ fn expect_plain_billing(scale: i32, steps: [Step]) {
         ledger.add(mantissa, at)
       }
       // An answer that's out of range would abort the poll, which only the Rust tests can watch.
-      :poll(mantissa, at) => if -4 <= at <= 2 {
+      :poll(mantissa, at) => if lowest <= at <= 2 {
         with Driver = SteadyDriver { value: reading_of(mantissa, at) } {
           _ = channel.poll() catch _ {}
         }

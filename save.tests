@@ -176,7 +176,7 @@ test "altered figures are refused, or give a channel that works" (changes: List<
     expect_restores(channel.save())
 
     if i32.of(Int(scale) - 1) is some(finer) {
-      channel.refine_scale(finer) catch :total_too_large {}
+      channel.refine_scale(finer) catch :nothing_fits | :total_too_large {}
     }
 
     expect_restores(channel.save())

@@ -339,9 +339,15 @@ fn a_statement_that_is_sent_again_after_a_change_of_scale_and_a_restart_is_the_s
 fn each_reason_to_keep_the_scale_arrives_as_its_own_case() {
     let mut channel = Channel::restore(&sample_save()).unwrap();
     assert_eq!(refine(&mut channel, i32::MAX), Err(ScaleError::Coarser));
-    assert_eq!(refine(&mut channel, i32::MIN), Err(ScaleError::TotalTooLarge));
+    assert_eq!(refine(&mut channel, i32::MIN), Err(ScaleError::NothingFits));
     assert_eq!(refine(&mut channel, -19), Err(ScaleError::ReadingTooLarge));
     assert_eq!(channel.save().unwrap(), sample_save());
+
+    // With this lowest exponent, the range reaches any finer scale.
+    let save = altered(&sample_save(), &[(16, i32::MIN.into())]);
+    let mut channel = Channel::restore(&save).unwrap();
+    assert_eq!(refine(&mut channel, i32::MIN), Err(ScaleError::TotalTooLarge));
+    assert_eq!(channel.save().unwrap(), save);
 }
 
 #[test]

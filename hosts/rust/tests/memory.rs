@@ -36,10 +36,12 @@ fn refusal(outcome: Result<i64, Miss>) -> Refusal {
 /// Makes the call on channels with various pasts, and checks that a used-up heap changes neither its
 /// answer nor what it leaves in the channel. It's a thread's first call, and then its second.
 fn assert_needs_no_memory<T: Debug + Send>(call: impl Fn(&mut Channel) -> T + Sync) {
-    let pasts: [fn(&mut Channel); 5] = [
+    let pasts: [fn(&mut Channel); 6] = [
         |_| {},
         |channel| *channel = Channel::restore(&channel.save().unwrap()).unwrap(),
         |channel| _ = channel.close_period(1).unwrap(),
+        // This makes the total too large for the finest scales.
+        |channel| _ = channel.record(&Reading { mantissa: i64::MAX, exponent: -3 }).unwrap(),
         |channel| _ = channel.poll(&Sensor(Some((12, -1)))).unwrap(),
         |channel| _ = channel.poll(&Sensor(None)).unwrap_err(),
     ];
