@@ -3,6 +3,7 @@ mod support;
 
 use gateway::{sample, Miss};
 use std::fmt::Debug;
+use std::io::Write;
 use std::thread;
 use stet_rescale::{stet, Channel, Reading, Refusal, Tallies};
 use support::{heap, started_channel, statement_with, Sensor, RANGE};
@@ -24,6 +25,26 @@ fn a_sensor_is_sampled_with_no_spare_memory() {
 
     let refused = Tallies { exponent_out_of_range: 1, ..refused };
     assert_eq!(channel.statement().unwrap(), statement_with(refused));
+}
+
+#[test]
+fn a_refusal_is_reported_with_no_spare_memory() {
+    let mut channel = started_channel();
+    let mut log = Vec::with_capacity(200);
+    let (units, statement) = heap::used_up(|| {
+        let units = channel.record(&Reading { mantissa: 12, exponent: -1 });
+        if let Err(miss) = sample(&mut channel, RANGE, &Sensor(Some((12345, -4)))) {
+            _ = write!(log, "{miss}");
+        }
+        (units, channel.close_period(1))
+    });
+
+    assert_eq!(units.unwrap(), 1200);
+    let why = Refusal::TooPrecise;
+    assert_eq!(String::from_utf8(log).unwrap(), format!("left out 12345e-4: {why}"));
+
+    let refused = Tallies { too_precise: 1, ..Tallies::default() };
+    assert_eq!(statement.unwrap(), statement_with(refused));
 }
 
 fn refusal(outcome: Result<i64, Miss>) -> Refusal {
