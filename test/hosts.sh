@@ -23,6 +23,12 @@ do
   fi
 done
 
+# Nor may printing need any. It does for a type whose Display asks the library for a String.
+if grep -n -B2 'stet::show(' dist/rust/src/bound.rs | grep 'Display for'; then
+  echo "printing these could end a gateway that has no spare memory" >&2
+  exit 1
+fi
+
 cargo test --offline --quiet --manifest-path hosts/rust/Cargo.toml
 cargo run --offline --quiet --manifest-path hosts/rust/Cargo.toml > dist/gateway.txt
 

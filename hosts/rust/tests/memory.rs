@@ -2,10 +2,12 @@
 mod support;
 
 use gateway::{sample, Miss};
-use std::fmt::Debug;
+use std::fmt::{Debug, Display};
 use std::io::Write;
 use std::thread;
-use stet_rescale::{stet, Channel, Reading, Refusal, Tallies};
+use stet_rescale::{
+    stet, Channel, CloseError, Misfit, Reading, Refusal, RestoreError, ScaleError, Tallies,
+};
 use support::{heap, started_channel, statement_with, Sensor, RANGE};
 
 #[test]
@@ -45,6 +47,26 @@ fn a_refusal_is_reported_with_no_spare_memory() {
 
     let refused = Tallies { too_precise: 1, ..Tallies::default() };
     assert_eq!(statement.unwrap(), statement_with(refused));
+}
+
+/// Checks that each reason prints on a used-up heap, as a thread's first call, and names itself.
+fn assert_printable<T: Copy + Debug + Display + Sync>(reasons: &[T]) {
+    for why in reasons {
+        let mut log = Vec::with_capacity(200);
+        let mut print = || write!(log, "{why}, {}", stet::Error::Failed(*why));
+        thread::scope(|scope| scope.spawn(|| heap::used_up(&mut print)).join().unwrap()).unwrap();
+        assert_eq!(String::from_utf8(log).unwrap(), format!("{why:?}, {why:?}"));
+    }
+}
+
+#[test]
+fn every_reason_prints_with_no_spare_memory() {
+    use {CloseError::*, Refusal::*, RestoreError::*, ScaleError::*};
+    assert_printable(&[ExponentOutOfRange, TooLarge, TooPrecise, ChannelFull]);
+    assert_printable(&[Misfit::TooLarge, Misfit::TooPrecise]);
+    assert_printable(&[WrongPeriod, FinalPeriod]);
+    assert_printable(&[Coarser, NothingFits, TotalTooLarge, ReadingTooLarge]);
+    assert_printable(&[Damaged, UnknownVersion, Inconsistent]);
 }
 
 fn refusal(outcome: Result<i64, Miss>) -> Refusal {
