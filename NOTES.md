@@ -27,9 +27,9 @@
    have.
 10. No bytes can make restoring crash, or give a channel that later overflows.
 11. A save that's cut short, added to, or changed in one byte is refused as damaged.
-12. Recording, closing, changing the scale, reading the figures and rescaling a reading need no
-    spare memory, given enough stack. A poll does need some, so the demo asks the driver and then
-    records.
+12. Recording, closing, changing the scale, reading the figures, rescaling a reading and printing
+    the reason for a refusal need no spare memory, given enough stack. A poll does need some, so the
+    demo asks the driver and then records.
 13. A change of scale never alters a count, a tally, the open period's number or what any figure is
     worth. One that's refused changes nothing.
 14. After a change of scale, each reading is judged and rescaled just as if the channel had been

@@ -58,6 +58,9 @@ scale are `i32`, and a sum is `i128`.
 | `TooPrecise` | The reading has nonzero digits below the channel's unit. |
 | `ChannelFull` | The channel has already counted 2^63 - 1 readings. |
 
+A `Refusal`, like each of the other reasons below, prints as its name, such as `TooPrecise`. For a
+sentence, call its `text()`, which needs spare memory.
+
 Rust's `==` and `<` compare a `Reading` or a `Totals` field by field, so 12e-1 differs from 1200e-3,
 and 2e0 sorts below 1234e-3. To compare by value, bring both to one scale first.
 
@@ -101,13 +104,15 @@ These calls work on a heap that's used up, whether they succeed or refuse, and e
 first call. They still need the stack that's given above.
 - `record`, `close_period` and `refine_scale`
 - `totals`, `statement` and `to_scale`
+- Printing a `Refusal`, a `Misfit`, a `CloseError`, a `ScaleError` or a `RestoreError`, with `{why}`
 
 **Anything else may end the process,** and so lose every channel's unsaved readings. That includes
-`poll`, `Channel::new`, `save`, `Channel::restore` and dropping a channel. So keep your channels,
-and put off saving until there's memory again.
+`poll`, `Channel::new`, `save`, `Channel::restore`, a reason's `text()` and dropping a channel. So
+keep your channels, and put off saving until there's memory again.
 
 Your own code mustn't allocate either. Boxing an error does unless it has no data, whether that's in
-a driver or by a `?`.
+a driver or by a `?`. `format!` allocates too, as does the first use of standard output, so print to
+standard error, or call `io::stdout()` at the start, as the demo does.
 
 ## Billing periods
 A channel always has one open period, numbered from 1. Its `Statement` has its `period` and `scale`,

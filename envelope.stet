@@ -13,12 +13,15 @@ pub type RestoreError =
   | inconsistent
 
 RestoreError is Shown {
-  fn text(self) -> Text {
-    match self {
-      :damaged => "the save is damaged"
-      :unknown_version => "the save has an unknown format version"
-      :inconsistent => "the save's figures contradict each other"
-    }
+  fn text(self) -> Text { @text() }
+}
+
+// Returns the reason in words, which needs spare memory. Rust prints its name, which needs none.
+export fn RestoreError.text(self) -> Text {
+  match self {
+    :damaged => "the save is damaged"
+    :unknown_version => "the save has an unknown format version"
+    :inconsistent => "the save's figures contradict each other"
   }
 }
 

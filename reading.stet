@@ -12,11 +12,14 @@ pub type Misfit =
   | too_precise
 
 Misfit is Shown {
-  fn text(self) -> Text {
-    match self {
-      :too_large => "the reading is too large for the scale"
-      :too_precise => "the reading would have to be rounded to fit the scale"
-    }
+  fn text(self) -> Text { @text() }
+}
+
+// Returns the reason in words, which needs spare memory. Rust prints its name, which needs none.
+export fn Misfit.text(self) -> Text {
+  match self {
+    :too_large => "the reading is too large for the scale"
+    :too_precise => "the reading would have to be rounded to fit the scale"
   }
 }
 

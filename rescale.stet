@@ -44,14 +44,19 @@ pub type Refusal =
   // The channel already holds 2^63 - 1 readings, and can't count another.
   | channel_full
 
+// Each reason's `text` has to stay an export of its own. If its words were in here, Rust would ask
+// for them whenever it printed the reason, and a gateway with no spare memory would die of that.
 Refusal is Shown {
-  fn text(self) -> Text {
-    match self {
-      :exponent_out_of_range => "the exponent is outside the channel's declared range"
-      :too_large => "the reading is too large for the channel's scale"
-      :too_precise => "the reading would have to be rounded to fit the channel's scale"
-      :channel_full => "the channel can't count any more readings"
-    }
+  fn text(self) -> Text { @text() }
+}
+
+// Returns the reason in words, which needs spare memory. Rust prints its name, which needs none.
+export fn Refusal.text(self) -> Text {
+  match self {
+    :exponent_out_of_range => "the exponent is outside the channel's declared range"
+    :too_large => "the reading is too large for the channel's scale"
+    :too_precise => "the reading would have to be rounded to fit the channel's scale"
+    :channel_full => "the channel can't count any more readings"
   }
 }
 
@@ -63,11 +68,14 @@ pub type CloseError =
   | final_period
 
 CloseError is Shown {
-  fn text(self) -> Text {
-    match self {
-      :wrong_period => "that period is neither the open one nor the one that was closed last"
-      :final_period => "the channel can't number any more periods"
-    }
+  fn text(self) -> Text { @text() }
+}
+
+// Returns the reason in words, which needs spare memory. Rust prints its name, which needs none.
+export fn CloseError.text(self) -> Text {
+  match self {
+    :wrong_period => "that period is neither the open one nor the one that was closed last"
+    :final_period => "the channel can't number any more periods"
   }
 }
 
@@ -86,13 +94,16 @@ pub type ScaleError =
   | reading_too_large
 
 ScaleError is Shown {
-  fn text(self) -> Text {
-    match self {
-      :coarser => "that scale is coarser than the channel's"
-      :nothing_fits => "no reading in the channel's range but zero could fit that scale"
-      :total_too_large => "the channel's running total is too large for that scale"
-      :reading_too_large => "a reading in the open period is too large for that scale"
-    }
+  fn text(self) -> Text { @text() }
+}
+
+// Returns the reason in words, which needs spare memory. Rust prints its name, which needs none.
+export fn ScaleError.text(self) -> Text {
+  match self {
+    :coarser => "that scale is coarser than the channel's"
+    :nothing_fits => "no reading in the channel's range but zero could fit that scale"
+    :total_too_large => "the channel's running total is too large for that scale"
+    :reading_too_large => "a reading in the open period is too large for that scale"
   }
 }
 

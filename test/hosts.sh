@@ -23,7 +23,8 @@ do
   fi
 done
 
-# Nor may printing need any. It does for a type whose Display asks the library for a String.
+# Nor may printing need any. If a type's `text` is inside its line for Shown, its Display asks the
+# library for a String. If `text` is an export of its own, Display just writes the case's name.
 if grep -n -B2 'stet::show(' dist/rust/src/bound.rs | grep 'Display for'; then
   echo "printing these could end a gateway that has no spare memory" >&2
   exit 1
@@ -33,9 +34,9 @@ cargo test --offline --quiet --manifest-path hosts/rust/Cargo.toml
 cargo run --offline --quiet --manifest-path hosts/rust/Cargo.toml > dist/gateway.txt
 
 diff - dist/gateway.txt <<'END'
-volts: left out 12345e-4: the reading would have to be rounded to fit the channel's scale
-volts: left out 7e3: the exponent is outside the channel's declared range
-watt-hours: left out 10000000000e6: the reading is too large for the channel's scale
+volts: left out 12345e-4: TooPrecise
+volts: left out 7e3: ExponentOutOfRange
+watt-hours: left out 10000000000e6: TooLarge
 volts: 3 readings, 2400e-3 in all
 watt-hours: 2 readings, 17000000000000000000e-3 in all
 volts: sent period 1: 3 readings, 2400e-3

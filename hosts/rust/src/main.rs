@@ -35,6 +35,9 @@ impl Driver for Sensor {
 }
 
 fn main() -> Result<(), Box<dyn Error>> {
+    // This allocates the output's buffer now, so that a report needs no spare memory later.
+    let mut log = io::stdout();
+
     // Both channels count in thousandths, whatever their drivers' ranges.
     let mut channels = [
         ("volts", Channel::new(&RANGES[VOLTS], -3)?),
@@ -44,7 +47,8 @@ fn main() -> Result<(), Box<dyn Error>> {
     for (index, mantissa, exponent) in READINGS {
         let (name, channel) = &mut channels[index];
         if let Err(miss) = sample(channel, RANGES[index], &Sensor(Reading { mantissa, exponent })) {
-            println!("{name}: {miss}");
+            // A log that can't be written is no reason to exit and lose the unsaved readings.
+            _ = writeln!(log, "{name}: {miss}");
         }
     }
 

@@ -38,6 +38,12 @@ fn each_refusal_arrives_as_its_own_case_and_leaves_the_totals_alone() {
 }
 
 #[test]
+fn a_reason_can_be_had_in_words() {
+    let words = Refusal::TooLarge.text().unwrap();
+    assert_eq!(words, "the reading is too large for the channel's scale");
+}
+
+#[test]
 fn a_backward_range_is_rejected() {
     let error = Channel::new(&ExponentRange { lowest: 1, highest: 0 }, 0).unwrap_err();
     assert_eq!(error.kind, stet::ErrorKind::InvalidArgument);

@@ -3,7 +3,7 @@ mod support;
 
 use gateway::{sample, Miss};
 use std::fmt::{Debug, Display};
-use std::io::Write;
+use std::io::{self, Write};
 use std::thread;
 use stet_rescale::{
     stet, Channel, CloseError, Misfit, Reading, Refusal, RestoreError, ScaleError, Tallies,
@@ -32,18 +32,19 @@ fn a_sensor_is_sampled_with_no_spare_memory() {
 #[test]
 fn a_refusal_is_reported_with_no_spare_memory() {
     let mut channel = started_channel();
-    let mut log = Vec::with_capacity(200);
+    let (mut log, mut output) = (Vec::with_capacity(200), io::stdout());
     let (units, statement) = heap::used_up(|| {
         let units = channel.record(&Reading { mantissa: 12, exponent: -1 });
         if let Err(miss) = sample(&mut channel, RANGE, &Sensor(Some((12345, -4)))) {
             _ = write!(log, "{miss}");
+            _ = writeln!(output, "{miss}");
+            _ = writeln!(io::stderr(), "{miss}");
         }
         (units, channel.close_period(1))
     });
 
     assert_eq!(units.unwrap(), 1200);
-    let why = Refusal::TooPrecise;
-    assert_eq!(String::from_utf8(log).unwrap(), format!("left out 12345e-4: {why}"));
+    assert_eq!(String::from_utf8(log).unwrap(), "left out 12345e-4: TooPrecise");
 
     let refused = Tallies { too_precise: 1, ..Tallies::default() };
     assert_eq!(statement.unwrap(), statement_with(refused));
