@@ -16,8 +16,8 @@
 5. Rescaling to a finer scale and back returns the original value, unless the reading is reported as
    too large for the finer one.
 6. A reading that's in range and fits the scale is never turned away while the count has room and
-   the calling thread has enough stack. A poll also needs spare memory, and may be aborted if it
-   overlaps another on its thread.
+   the calling thread has enough stack. A poll also needs spare memory, has to end on the thread
+   that began it, and may be aborted if it overlaps another there.
 7. A driver that fails, panics or answers out of range never costs a channel its totals, as long as
    the gateway's process lives.
 8. Every accepted reading is billed in exactly one period: the sums and counts of all closed periods

@@ -78,6 +78,8 @@ A poll has limits that `record` doesn't:
 - **Polls mustn't overlap on one thread,** as they do if coroutines yield inside their drivers.
   Unless the last to begin is always the first to end, any of them may come back as `Aborted`, with
   its good reading neither counted nor tallied.
+- **A poll has to end on the thread that began it.** If a coroutine yields inside its driver and is
+  resumed on another thread, the process dies of a segmentation fault.
 
 If your gateway could meet one of those, ask the driver yourself and then record its answer, as
 `sample` in hosts/rust/src/lib.rs does:
@@ -293,8 +295,9 @@ each save as it's restored.
 - A channel is unchanged and stays usable after a poll is cut short by a driver's error, its panic
   or an out-of-range answer.
 - What's said to need no spare memory works when `malloc` and `mmap` refuse every request.
-- Asking the driver and then recording counts each reading, in any order of three coroutines. Polls
-  that are aborted for overlapping leave their channels unchanged.
+- Asking the driver and then recording counts each reading, in any order of three coroutines, or if
+  one moves to another thread. Polls that are aborted for overlapping leave their channels
+  unchanged.
 - A poll works under the tightest `stet::Limits::memory`. That's not a test of a full heap.
 - A channel's own methods are the only calls that edit it.
 - Each figure is at the offset that the layout gives, and a consistent save that's written by hand

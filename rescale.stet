@@ -297,7 +297,8 @@ fn tally(edit tallies: Tallies, reason: Refusal) -> Refusal {
 // tallied.
 //
 // It needs spare memory, and ends the process if there's none. Polls that overlap on one thread may
-// be aborted. Asking the driver yourself and then calling `record` has neither limit.
+// be aborted, and a poll has to end on the thread that began it. Asking the driver yourself and
+// then calling `record` has none of those limits.
 export fn Channel.poll(edit self) -> Int fails Refusal {
   claim Driver.read.calls.size == 1
 

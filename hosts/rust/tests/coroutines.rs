@@ -2,9 +2,10 @@
 mod support;
 
 use gateway::sample;
+use std::thread;
 use stet_rescale::{stet, Channel, Driver, ExponentRange, Reading, Tallies};
 use support::coroutine::{pause, Coroutine};
-use support::{started_channel, statement_with, RANGE};
+use support::{heap, started_channel, statement_with, RANGE};
 
 /// Yields once, as if waiting for its sensor, and then answers 12e-1.
 struct SlowSensor;
@@ -82,4 +83,17 @@ fn polls_that_end_out_of_turn_are_aborted_and_change_nothing() {
         assert_eq!(error.kind, stet::ErrorKind::Aborted);
         assert_eq!(channel.save().unwrap(), started_channel().save().unwrap());
     }
+}
+
+#[test]
+fn a_sample_may_end_on_another_thread_even_with_no_spare_memory() {
+    let (mut channel, mut answer) = (started_channel(), None);
+    let mut coroutine = Coroutine::new(|| answer = sample(&mut channel, RANGE, &SlowSensor).ok());
+    coroutine.resume();
+    thread::scope(|scope| {
+        scope.spawn(move || heap::used_up(|| coroutine.resume())).join().unwrap()
+    });
+
+    assert_eq!(answer, Some(1200));
+    assert_eq!(channel.statement().unwrap(), statement_with(Tallies::default()));
 }
