@@ -5,6 +5,10 @@
   scales 19 or more below the lowest exponent. But nothing but zero fits one that's 19 or more above
   the highest either, as on going from 60 to 30 with the range -6 to 6. Accepting that would break
   rule 15, so it's refused too, and the reason is called `NothingFits` and not "too fine".
+- **Is an async poll wanted?** With an async `Driver`, polls could overlap on one thread. But every
+  gateway's driver and every poll would have to be rewritten, and a poll would still need spare
+  memory. Asking the driver and then recording is a smaller change for a gateway, so `poll` keeps
+  its form, and rule 6 gives its limits.
 
 ## Rules that must always hold
 1. A reading whose exponent is outside its channel's declared range is never counted.
