@@ -17,8 +17,8 @@ impl Driver for SlowSensor {
     }
 }
 
-/// Has `N` coroutines make the call, resumes them in the given order, and returns each one's channel
-/// and answer.
+/// Has `N` coroutines make the call, resumes them in the given order, and returns each one's
+/// channel and answer.
 fn in_turns<const N: usize, T: Send>(
     turns: &[usize],
     call: impl Fn(&mut Channel) -> T + Sync,

@@ -77,8 +77,8 @@ fn refusal(outcome: Result<i64, Miss>) -> Refusal {
     }
 }
 
-/// Makes the call on channels with various pasts, and checks that a used-up heap changes neither its
-/// answer nor what it leaves in the channel. It's a thread's first call, and then its second.
+/// Makes the call on channels with various pasts, and checks that a used-up heap changes neither
+/// its answer nor what it leaves in the channel. It's a thread's first call, and then its second.
 fn assert_needs_no_memory<T: Debug + Send>(call: impl Fn(&mut Channel) -> T + Sync) {
     let pasts: [fn(&mut Channel); 6] = [
         |_| {},
