@@ -1,47 +1,16 @@
 //! Bills, saves and restores through the built library. The saves here are written and altered by
 //! README.md's layout, with none of the library's code.
-use std::fmt::Debug;
+mod support;
+
 use std::sync::Mutex;
 use std::thread;
 use stet_rescale::{
-    stet, Channel, CloseError, Driver, ExponentRange, Reading, Refusal, RestoreError, ScaleError,
-    Statement, Tallies, Totals,
+    stet, Channel, CloseError, ExponentRange, Refusal, RestoreError, ScaleError, Statement,
+    Tallies, Totals,
 };
+use support::{answer, call_error, close, record, refine, restore_error, Sensor};
 
 const MAX: i64 = i64::MAX;
-
-fn answer<T, E: Debug>(outcome: Result<T, stet::Error<E>>) -> Result<T, E> {
-    outcome.map_err(|error| match error {
-        stet::Error::Failed(why) => why,
-        other => panic!("the call broke: {other:?}"),
-    })
-}
-
-fn record(channel: &mut Channel, mantissa: i64, exponent: i32) -> Result<i64, Refusal> {
-    answer(channel.record(&Reading { mantissa, exponent }))
-}
-
-fn close(channel: &mut Channel, period: i64) -> Result<Statement, CloseError> {
-    answer(channel.close_period(period))
-}
-
-fn refine(channel: &mut Channel, scale: i32) -> Result<(), ScaleError> {
-    answer(channel.refine_scale(scale))
-}
-
-fn restore_error(bytes: &[u8]) -> Option<RestoreError> {
-    answer(Channel::restore(bytes)).err()
-}
-
-/// Always reports the same mantissa and exponent, or fails if it has none.
-struct Sensor(Option<(i64, i32)>);
-
-impl Driver for Sensor {
-    fn read(&self, _range: ExponentRange) -> Result<Reading, stet::BoxError> {
-        let (mantissa, exponent) = self.0.ok_or("the sensor is unplugged")?;
-        Ok(Reading { mantissa, exponent })
-    }
-}
 
 /// A period's number, sum, count, lowest and highest, and tallies.
 type Figures = (i64, i128, i64, Option<(i64, i64)>, [i64; 4]);
@@ -130,10 +99,7 @@ fn a_channel_is_billed_across_a_save_and_a_restore() {
     assert_eq!(close(&mut channel, 3), Err(CloseError::WrongPeriod));
     assert_eq!(answer(channel.poll(&Sensor(Some((5, -4))))), Err(Refusal::TooPrecise));
     for broken in [Some((1, 1)), None] {
-        let Err(stet::Error::Call(error)) = channel.poll(&Sensor(broken)) else {
-            panic!("{broken:?} should abort the call");
-        };
-        assert_eq!(error.kind, stet::ErrorKind::Aborted);
+        assert_eq!(call_error(channel.poll(&Sensor(broken))).kind, stet::ErrorKind::Aborted);
     }
     assert_eq!(channel.statement().unwrap(), statement(-3, SECOND));
 
@@ -235,36 +201,6 @@ fn a_save_that_runs_out_of_memory_costs_the_channel_nothing() {
 }
 
 #[test]
-fn readings_from_several_threads_are_each_billed_once_while_another_closes_and_restores() {
-    let shared = Mutex::new(Channel::new(&ExponentRange { lowest: 0, highest: 0 }, 0).unwrap());
-    let mut statements = Vec::new();
-    thread::scope(|scope| {
-        for value in 1..=3 {
-            let shared = &shared;
-            scope.spawn(move || {
-                for _ in 0..10_000 {
-                    record(&mut shared.lock().unwrap(), value, 0).unwrap();
-                }
-            });
-        }
-
-        for period in 1..=1000 {
-            let closed = close(&mut shared.lock().unwrap(), period).unwrap();
-            let mut channel = shared.lock().unwrap();
-            *channel = Channel::restore(&channel.save().unwrap()).unwrap();
-            assert_eq!(close(&mut channel, period).unwrap(), closed);
-            statements.push(closed);
-        }
-    });
-
-    let channel = shared.into_inner().unwrap();
-    statements.push(channel.statement().unwrap());
-    assert_eq!(statements.iter().map(|it| it.sum).sum::<i128>(), 60_000);
-    assert_eq!(statements.iter().map(|it| it.count).sum::<i64>(), 30_000);
-    assert_eq!(channel.totals().unwrap(), Totals { sum: 60_000, count: 30_000, scale: 0 });
-}
-
-#[test]
 fn a_finer_scale_takes_readings_that_were_too_precise_and_survives_a_restore() {
     let mut channel = Channel::new(&ExponentRange { lowest: -6, highest: 0 }, -3).unwrap();
     assert_eq!(record(&mut channel, 1234, -3), Ok(1234));
@@ -350,13 +286,15 @@ fn each_reason_to_keep_the_scale_arrives_as_its_own_case() {
     assert_eq!(channel.save().unwrap(), save);
 }
 
-#[test]
-fn readings_from_several_threads_keep_their_worth_while_another_changes_the_scale() {
-    let shared = Mutex::new(Channel::new(&ExponentRange { lowest: 0, highest: 0 }, 0).unwrap());
+/// Has three threads record 1e0, 2e0 and 3e0 on one channel, 10,000 times each, while `bill` closes
+/// its periods. Returns the statements that `bill` kept and then the open one, and the totals.
+fn bill_among_readings(
+    bill: impl FnOnce(&Mutex<Channel>, &mut Vec<Statement>),
+) -> (Vec<Statement>, Totals) {
+    let shared = &Mutex::new(Channel::new(&ExponentRange { lowest: 0, highest: 0 }, 0).unwrap());
     let mut statements = Vec::new();
     thread::scope(|scope| {
         for value in 1..=3 {
-            let shared = &shared;
             scope.spawn(move || {
                 for _ in 0..10_000 {
                     record(&mut shared.lock().unwrap(), value, 0).unwrap();
@@ -364,6 +302,34 @@ fn readings_from_several_threads_keep_their_worth_while_another_changes_the_scal
             });
         }
 
+        bill(shared, &mut statements);
+    });
+
+    let channel = shared.lock().unwrap();
+    statements.push(channel.statement().unwrap());
+    (statements, channel.totals().unwrap())
+}
+
+#[test]
+fn readings_from_several_threads_are_each_billed_once_while_another_closes_and_restores() {
+    let (statements, totals) = bill_among_readings(|shared, statements| {
+        for period in 1..=1000 {
+            let closed = close(&mut shared.lock().unwrap(), period).unwrap();
+            let mut channel = shared.lock().unwrap();
+            *channel = Channel::restore(&channel.save().unwrap()).unwrap();
+            assert_eq!(close(&mut channel, period).unwrap(), closed);
+            statements.push(closed);
+        }
+    });
+
+    assert_eq!(statements.iter().map(|it| it.sum).sum::<i128>(), 60_000);
+    assert_eq!(statements.iter().map(|it| it.count).sum::<i64>(), 30_000);
+    assert_eq!(totals, Totals { sum: 60_000, count: 30_000, scale: 0 });
+}
+
+#[test]
+fn readings_from_several_threads_keep_their_worth_while_another_changes_the_scale() {
+    let (statements, totals) = bill_among_readings(|shared, statements| {
         for places in 1..=18 {
             // This spreads the changes among the readings.
             while shared.lock().unwrap().totals().unwrap().count < i64::from(places) * 1000 {
@@ -375,10 +341,8 @@ fn readings_from_several_threads_keep_their_worth_while_another_changes_the_scal
         }
     });
 
-    let channel = shared.into_inner().unwrap();
-    statements.push(channel.statement().unwrap());
     let sum = 60_000 * 10i128.pow(18);
     let worth = |it: &Statement| it.sum * 10i128.pow((it.scale + 18) as u32);
     assert_eq!(statements.iter().map(worth).sum::<i128>(), sum);
-    assert_eq!(channel.totals().unwrap(), Totals { sum, count: 30_000, scale: -18 });
+    assert_eq!(totals, Totals { sum, count: 30_000, scale: -18 });
 }

@@ -5,7 +5,7 @@ use gateway::sample;
 use std::thread;
 use stet_rescale::{stet, Channel, Driver, ExponentRange, Reading, Tallies};
 use support::coroutine::{pause, Coroutine};
-use support::{heap, started_channel, statement_with, RANGE};
+use support::{call_error, heap, started_channel, statement_with, RANGE};
 
 /// Yields once, as if waiting for its sensor, and then answers 12e-1.
 struct SlowSensor;
@@ -77,10 +77,7 @@ fn polls_that_end_in_the_reverse_of_the_order_that_they_began_are_counted() {
 #[test]
 fn polls_that_end_out_of_turn_are_aborted_and_change_nothing() {
     for (channel, answer) in in_turns::<3, _>(&[0, 1, 2, 0, 1, 2], |it| it.poll(&SlowSensor)) {
-        let Err(stet::Error::Call(error)) = answer else {
-            panic!("{answer:?} should be an abort");
-        };
-        assert_eq!(error.kind, stet::ErrorKind::Aborted);
+        assert_eq!(call_error(answer).kind, stet::ErrorKind::Aborted);
         assert_eq!(channel.save().unwrap(), started_channel().save().unwrap());
     }
 }

@@ -1,19 +1,15 @@
 //! Calls the built library the way a gateway does.
+mod support;
+
 use std::panic::{catch_unwind, AssertUnwindSafe};
 use std::sync::{Mutex, PoisonError};
 use std::thread;
 use stet_rescale::{stet, Channel, Driver, ExponentRange, Misfit, Reading, Refusal, Totals};
+use support::{answer, call_error, record, Sensor};
 
 /// Counts in thousandths, and takes exponents from -4 to 2.
 fn milli_channel() -> Channel {
     Channel::new(&ExponentRange { lowest: -4, highest: 2 }, -3).unwrap()
-}
-
-fn record(channel: &mut Channel, mantissa: i64, exponent: i32) -> Result<i64, Refusal> {
-    channel.record(&Reading { mantissa, exponent }).map_err(|error| match error {
-        stet::Error::Failed(refusal) => refusal,
-        other => panic!("the call broke: {other}"),
-    })
 }
 
 #[test]
@@ -23,8 +19,8 @@ fn a_reading_goes_to_a_finer_scale_and_back() {
 
     let reading = Reading { mantissa: fine, exponent: -6 };
     assert_eq!(reading.to_scale(-1).unwrap(), -12);
-    assert!(matches!(reading.to_scale(0), Err(stet::Error::Failed(Misfit::TooPrecise))));
-    assert!(matches!(reading.to_scale(i32::MIN), Err(stet::Error::Failed(Misfit::TooLarge))));
+    assert_eq!(answer(reading.to_scale(0)), Err(Misfit::TooPrecise));
+    assert_eq!(answer(reading.to_scale(i32::MIN)), Err(Misfit::TooLarge));
 }
 
 #[test]
@@ -84,24 +80,12 @@ fn threads_keep_their_own_channels_apart_and_can_share_another() {
     assert_eq!(totals, Totals { sum: 10_000_000, count: 40_000, scale: -3 });
 }
 
-/// Always reports the same mantissa and exponent, or fails if it has none.
-struct Sensor(Option<(i64, i32)>);
-
-impl Driver for Sensor {
-    fn read(&self, _range: ExponentRange) -> Result<Reading, stet::BoxError> {
-        let (mantissa, exponent) = self.0.ok_or("the sensor is unplugged")?;
-        Ok(Reading { mantissa, exponent })
-    }
-}
-
 #[test]
 fn a_poll_takes_both_ends_of_the_range_and_reports_a_misfit() {
     let mut channel = milli_channel();
     assert_eq!(channel.poll(&Sensor(Some((10, -4)))).unwrap(), 1);
     assert_eq!(channel.poll(&Sensor(Some((1, 2)))).unwrap(), 100_000);
-
-    let misfit = channel.poll(&Sensor(Some((i64::MAX, 2))));
-    assert!(matches!(misfit, Err(stet::Error::Failed(Refusal::TooLarge))));
+    assert_eq!(answer(channel.poll(&Sensor(Some((i64::MAX, 2))))), Err(Refusal::TooLarge));
     assert_eq!(channel.totals().unwrap(), Totals { sum: 100_001, count: 2, scale: -3 });
 }
 
@@ -116,15 +100,13 @@ fn a_poll_takes_zero_and_negative_readings_up_to_the_ends_of_i64() {
 
 #[test]
 fn a_bad_driver_aborts_the_poll_but_the_totals_survive() {
-    for answer in [Some((100, -5)), Some((1, 3)), None] {
+    for broken in [Some((100, -5)), Some((1, 3)), None] {
         let mut channel = milli_channel();
         assert_eq!(channel.poll(&Sensor(Some((12, -1)))).unwrap(), 1200);
 
-        let Err(stet::Error::Call(error)) = channel.poll(&Sensor(answer)) else {
-            panic!("{answer:?} should abort the call");
-        };
+        let error = call_error(channel.poll(&Sensor(broken)));
         assert_eq!(error.kind, stet::ErrorKind::Aborted);
-        assert_eq!(error.cause.is_some(), answer.is_none());
+        assert_eq!(error.cause.is_some(), broken.is_none());
         assert!(!error.handles_closed);
 
         assert_eq!(channel.poll(&Sensor(Some((1234, -3)))).unwrap(), 1234);
@@ -139,9 +121,7 @@ fn a_poll_works_under_the_tightest_memory_limit() {
     // One byte is the tightest limit, since zero means that there's none.
     stet::Limits::new().memory(1).run(|| {
         assert_eq!(channel.poll(&Sensor(Some((12, -1)))).unwrap(), 1200);
-
-        let misfit = channel.poll(&Sensor(Some((15, -4))));
-        assert!(matches!(misfit, Err(stet::Error::Failed(Refusal::TooPrecise))));
+        assert_eq!(answer(channel.poll(&Sensor(Some((15, -4))))), Err(Refusal::TooPrecise));
     });
     assert_eq!(channel.totals().unwrap(), Totals { sum: 1200, count: 1, scale: -3 });
 }
@@ -168,9 +148,7 @@ fn the_widest_range_reaches_the_driver_and_both_its_ends_come_back() {
     {
         let mut channel = Channel::new(&ExponentRange { lowest, highest }, scale).unwrap();
         assert_eq!(channel.poll(&sensor(scale)).unwrap(), 7);
-
-        let misfit = channel.poll(&sensor(far));
-        assert!(matches!(misfit, Err(stet::Error::Failed(refusal)) if refusal == why));
+        assert_eq!(answer(channel.poll(&sensor(far))), Err(why));
         assert_eq!(channel.totals().unwrap(), Totals { sum: 7, count: 1, scale });
     }
 }
@@ -183,11 +161,7 @@ fn a_range_of_one_exponent_at_an_end_of_i32_takes_no_other() {
         let mut channel = Channel::new(&range, only).unwrap();
         for other in [only.wrapping_sub(1), only.wrapping_add(1), 0] {
             assert_eq!(record(&mut channel, 7, other), Err(Refusal::ExponentOutOfRange));
-
-            let Err(stet::Error::Call(error)) = channel.poll(&sensor(other)) else {
-                panic!("exponent {other} should abort the call");
-            };
-            assert_eq!(error.kind, stet::ErrorKind::Aborted);
+            assert_eq!(call_error(channel.poll(&sensor(other))).kind, stet::ErrorKind::Aborted);
         }
 
         assert_eq!(record(&mut channel, 5, only), Ok(5));
@@ -264,9 +238,7 @@ fn a_poll_that_lacks_stack_loses_no_totals_and_128_kib_does_for_every_call() {
 
     // The smaller thread has to come first, or glibc could hand it the larger one's stack.
     let sensor = Sensor(Some((12, -1)));
-    let Err(stet::Error::Call(error)) = with_stack(64, || channel.poll(&sensor)) else {
-        panic!("64 KiB should be too little for a poll");
-    };
+    let error = call_error(with_stack(64, || channel.poll(&sensor)));
     assert_eq!(error.kind, stet::ErrorKind::TooDeep);
 
     with_stack(128, || {

@@ -8,22 +8,31 @@ use std::thread;
 use stet_rescale::{
     stet, Channel, CloseError, Misfit, Reading, Refusal, RestoreError, ScaleError, Tallies,
 };
-use support::{heap, started_channel, statement_with, Sensor, RANGE};
+use support::{answer, heap, started_channel, statement_with, Sensor, RANGE};
+
+/// Samples a sensor on a used-up heap, and returns none if it didn't answer.
+fn starved_sample(channel: &mut Channel, sensor: Sensor) -> Option<Result<i64, Refusal>> {
+    match heap::used_up(|| sample(channel, RANGE, &sensor)) {
+        Ok(units) => Some(Ok(units)),
+        Err(Miss::LeftOut(_, why)) => Some(answer(Err(why))),
+        Err(Miss::NoAnswer(_)) => None,
+    }
+}
 
 #[test]
 fn a_sensor_is_sampled_with_no_spare_memory() {
     let mut channel = started_channel();
-    let mut starved = |answer| heap::used_up(|| sample(&mut channel, RANGE, &Sensor(answer)));
-    assert!(matches!(starved(Some((12, -1))), Ok(1200)));
-    assert_eq!(refusal(starved(Some((12345, -4)))), Refusal::TooPrecise);
-    assert!(matches!(starved(None), Err(Miss::NoAnswer(_))));
+    assert_eq!(starved_sample(&mut channel, Sensor(Some((12, -1)))), Some(Ok(1200)));
+    let outcome = starved_sample(&mut channel, Sensor(Some((12345, -4))));
+    assert_eq!(outcome, Some(Err(Refusal::TooPrecise)));
+    assert_eq!(starved_sample(&mut channel, Sensor(None)), None);
 
     let refused = Tallies { too_precise: 1, ..Tallies::default() };
     assert_eq!(channel.statement().unwrap(), statement_with(refused));
 
     // An answer that's out of range is tallied, where it would abort a poll.
-    let outcome = heap::used_up(|| sample(&mut channel, RANGE, &Sensor(Some((1, 1)))));
-    assert_eq!(refusal(outcome), Refusal::ExponentOutOfRange);
+    let outcome = starved_sample(&mut channel, Sensor(Some((1, 1))));
+    assert_eq!(outcome, Some(Err(Refusal::ExponentOutOfRange)));
 
     let refused = Tallies { exponent_out_of_range: 1, ..refused };
     assert_eq!(channel.statement().unwrap(), statement_with(refused));
@@ -68,13 +77,6 @@ fn every_reason_prints_with_no_spare_memory() {
     assert_printable(&[WrongPeriod, FinalPeriod]);
     assert_printable(&[Coarser, NothingFits, TotalTooLarge, ReadingTooLarge]);
     assert_printable(&[Damaged, UnknownVersion, Inconsistent]);
-}
-
-fn refusal(outcome: Result<i64, Miss>) -> Refusal {
-    match outcome {
-        Err(Miss::LeftOut(_, stet::Error::Failed(why))) => why,
-        other => panic!("{other:?} isn't a refusal"),
-    }
 }
 
 /// Makes the call on channels with various pasts, and checks that a used-up heap changes neither
