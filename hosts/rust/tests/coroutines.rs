@@ -2,20 +2,9 @@
 mod support;
 
 use gateway::sample;
-use std::thread;
-use stet_rescale::{stet, Channel, Driver, ExponentRange, Reading, Tallies};
-use support::coroutine::{pause, Coroutine};
-use support::{call_error, heap, started_channel, statement_with, RANGE};
-
-/// Yields once, as if waiting for its sensor, and then answers 12e-1.
-struct SlowSensor;
-
-impl Driver for SlowSensor {
-    fn read(&self, _range: ExponentRange) -> Result<Reading, stet::BoxError> {
-        pause();
-        Ok(Reading { mantissa: 12, exponent: -1 })
-    }
-}
+use stet_rescale::{stet, Channel, Tallies};
+use support::coroutine::{Coroutine, SlowSensor};
+use support::{call_error, started_channel, statement_with, RANGE};
 
 /// Has `N` coroutines make the call, resumes them in the given order, and returns each one's
 /// channel and answer.
@@ -80,17 +69,4 @@ fn polls_that_end_out_of_turn_are_aborted_and_change_nothing() {
         assert_eq!(call_error(answer).kind, stet::ErrorKind::Aborted);
         assert_eq!(channel.save().unwrap(), started_channel().save().unwrap());
     }
-}
-
-#[test]
-fn a_sample_may_end_on_another_thread_even_with_no_spare_memory() {
-    let (mut channel, mut answer) = (started_channel(), None);
-    let mut coroutine = Coroutine::new(|| answer = sample(&mut channel, RANGE, &SlowSensor).ok());
-    coroutine.resume();
-    thread::scope(|scope| {
-        scope.spawn(move || heap::used_up(|| coroutine.resume())).join().unwrap()
-    });
-
-    assert_eq!(answer, Some(1200));
-    assert_eq!(channel.statement().unwrap(), statement_with(Tallies::default()));
 }

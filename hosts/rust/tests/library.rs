@@ -114,18 +114,6 @@ fn a_bad_driver_aborts_the_poll_but_the_totals_survive() {
     }
 }
 
-#[test]
-fn a_poll_works_under_the_tightest_memory_limit() {
-    let mut channel = milli_channel();
-
-    // One byte is the tightest limit, since zero means that there's none.
-    stet::Limits::new().memory(1).run(|| {
-        assert_eq!(channel.poll(&Sensor(Some((12, -1)))).unwrap(), 1200);
-        assert_eq!(answer(channel.poll(&Sensor(Some((15, -4))))), Err(Refusal::TooPrecise));
-    });
-    assert_eq!(channel.totals().unwrap(), Totals { sum: 1200, count: 1, scale: -3 });
-}
-
 /// Checks that it's given the range that it expects, and reports 7 with the given exponent.
 struct RangedSensor {
     range: (i32, i32),

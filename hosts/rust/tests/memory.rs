@@ -1,14 +1,20 @@
-//! Calls the built library on a heap that's used up.
+//! Calls the built library on a heap that's used up, and under a limit from `stet::Limits`.
 mod support;
+
+// This replaces the allocator of the whole test program, so the other test files leave it out.
+#[path = "support/heap.rs"]
+mod heap;
 
 use gateway::{sample, Miss};
 use std::fmt::{Debug, Display};
 use std::io::{self, Write};
 use std::thread;
 use stet_rescale::{
-    stet, Channel, CloseError, Misfit, Reading, Refusal, RestoreError, ScaleError, Tallies,
+    stet, Channel, CloseError, Misfit, Reading, Refusal, RestoreError, ScaleError, Tallies, Totals,
 };
-use support::{answer, heap, started_channel, statement_with, Sensor, RANGE};
+use support::coroutine::{Coroutine, SlowSensor};
+use support::layout::{sample_save, statement, SECOND};
+use support::{answer, close, started_channel, statement_with, Sensor, RANGE};
 
 /// Samples a sensor on a used-up heap, and returns none if it didn't answer.
 fn starved_sample(channel: &mut Channel, sensor: Sensor) -> Option<Result<i64, Refusal>> {
@@ -135,4 +141,43 @@ fn changing_the_scale_needs_no_spare_memory() {
     for scale in -45..=0 {
         assert_needs_no_memory(|channel| channel.refine_scale(scale));
     }
+}
+
+#[test]
+fn a_sample_may_end_on_another_thread_even_with_no_spare_memory() {
+    let (mut channel, mut answer) = (started_channel(), None);
+    let mut coroutine = Coroutine::new(|| answer = sample(&mut channel, RANGE, &SlowSensor).ok());
+    coroutine.resume();
+    thread::scope(|scope| {
+        scope.spawn(move || heap::used_up(|| coroutine.resume())).join().unwrap()
+    });
+
+    assert_eq!(answer, Some(1200));
+    assert_eq!(channel.statement().unwrap(), statement_with(Tallies::default()));
+}
+
+/// Does the work with the Stet code limited to one byte, since zero would mean no limit. The heap
+/// itself still has room, so this doesn't show what a call does when memory has really run out.
+fn under_tightest_limit(work: impl FnOnce()) {
+    stet::Limits::new().memory(1).run(work)
+}
+
+#[test]
+fn a_poll_works_under_the_tightest_memory_limit() {
+    let mut channel = Channel::new(&RANGE, -3).unwrap();
+    under_tightest_limit(|| {
+        assert_eq!(channel.poll(&Sensor(Some((12, -1)))).unwrap(), 1200);
+        assert_eq!(answer(channel.poll(&Sensor(Some((15, -4))))), Err(Refusal::TooPrecise));
+    });
+    assert_eq!(channel.totals().unwrap(), Totals { sum: 1200, count: 1, scale: -3 });
+}
+
+#[test]
+fn a_save_that_is_stopped_by_a_memory_limit_leaves_the_channel_usable() {
+    let mut channel = Channel::restore(&sample_save()).unwrap();
+    under_tightest_limit(|| {
+        assert!(channel.save().is_err());
+        assert_eq!(close(&mut channel, 2), Ok(statement(-3, SECOND)));
+    });
+    assert_eq!(channel.totals().unwrap(), Totals { sum: 3934, count: 4, scale: -3 });
 }

@@ -2,6 +2,7 @@
 use std::cell::Cell;
 use std::ffi::c_int;
 use std::ptr::null_mut;
+use stet_rescale::{stet, Driver, ExponentRange, Reading};
 
 const STACK_SIZE: usize = 1 << 20;
 
@@ -80,8 +81,18 @@ unsafe extern "C" fn start() {
 
 /// Goes back to whoever resumed this coroutine. Only a job may call it.
 #[inline(never)] // The thread may differ from one pause to the next.
-pub fn pause() {
+fn pause() {
     let state = RUNNING.get();
     // SAFETY: The resumer is waiting in `resume`.
     unsafe { swapcontext(&raw mut (*state).own, &raw const (*state).resumer) };
+}
+
+/// Yields once, as if waiting for its sensor, and then answers 12e-1.
+pub struct SlowSensor;
+
+impl Driver for SlowSensor {
+    fn read(&self, _range: ExponentRange) -> Result<Reading, stet::BoxError> {
+        pause();
+        Ok(Reading { mantissa: 12, exponent: -1 })
+    }
 }

@@ -1,7 +1,7 @@
 //! What the test files share.
 #![allow(dead_code)] // Each test file uses only some of it.
 pub mod coroutine;
-pub mod heap;
+pub mod layout;
 
 use std::fmt::Debug;
 use stet_rescale::{
