@@ -212,6 +212,95 @@ fn each_reason_to_keep_the_scale_arrives_as_its_own_case() {
     assert_eq!(channel.save().unwrap(), save);
 }
 
+#[test]
+fn a_statement_counts_the_readings_that_are_whole_units_and_tallies_the_rest() {
+    let mut channel = Channel::new(&ExponentRange { lowest: -4, highest: -2 }, 0).unwrap();
+    assert_eq!(record(&mut channel, 300, -2), Ok(3));
+    assert_eq!(record(&mut channel, -20000, -4), Ok(-2));
+    assert_eq!(record(&mut channel, 250, -2), Err(Refusal::TooPrecise));
+    assert_eq!(record(&mut channel, 0, -3), Ok(0));
+    assert_eq!(record(&mut channel, 3, 0), Err(Refusal::ExponentOutOfRange));
+    assert_eq!(channel.statement().unwrap(), statement(0, (1, 1, 3, Some((-2, 3)), [1, 0, 1, 0])));
+}
+
+#[test]
+fn a_closed_period_with_only_refusals_keeps_its_scale_in_a_save() {
+    let mut channel = Channel::new(&ExponentRange { lowest: -4, highest: 0 }, -3).unwrap();
+    for _ in 0..2 {
+        assert_eq!(record(&mut channel, 12345, -4), Err(Refusal::TooPrecise));
+    }
+    let first = || statement(-3, (1, 0, 0, None, [0, 0, 2, 0]));
+    assert_eq!(close(&mut channel, 1), Ok(first()));
+    assert_eq!(refine(&mut channel, -4), Ok(()));
+    let save = channel.save().unwrap();
+    assert_eq!(save.len(), 236);
+    assert_eq!(save[232..], [0x19, 0x99, 0x94, 0xf6]);
+
+    let mut restored = Channel::restore(&save).unwrap();
+    assert_eq!(close(&mut restored, 1), Ok(first()));
+    assert_eq!(close(&mut restored, 2), Ok(empty(-4, 2)));
+    let save = restored.save().unwrap();
+    assert_eq!(save.len(), 228);
+    assert_eq!(save[224..], [0x74, 0x51, 0xf8, 0xcc]);
+}
+
+#[test]
+fn a_save_is_version_1_again_once_the_earlier_periods_have_enough_readings_for_their_sum() {
+    let assert_saves = |channel: &Channel, size: usize| {
+        let save = channel.save().unwrap();
+        assert_eq!(save.len(), size);
+        let totals = Channel::restore(&save).unwrap().totals().unwrap();
+        assert_eq!((totals.sum, totals.scale), (92233720368547758070, -1));
+    };
+
+    // At the finer scale, it takes ten readings of 64 bits to make up the first one.
+    for (zeros, last_size) in [(9, 228), (8, 236)] {
+        let mut channel = Channel::new(&ExponentRange { lowest: 0, highest: 0 }, 0).unwrap();
+        record(&mut channel, MAX, 0).unwrap();
+        close(&mut channel, 1).unwrap();
+        refine(&mut channel, -1).unwrap();
+        close(&mut channel, 2).unwrap();
+        assert_saves(&channel, 236);
+
+        for _ in 0..zeros {
+            record(&mut channel, 0, 0).unwrap();
+        }
+        close(&mut channel, 3).unwrap();
+        assert_saves(&channel, 236);
+
+        close(&mut channel, 4).unwrap();
+        assert_saves(&channel, last_size);
+    }
+}
+
+#[test]
+fn a_channel_keeps_its_range_across_a_finer_scale_and_a_restore() {
+    let mut channel = Channel::new(&ExponentRange { lowest: -4, highest: 0 }, -3).unwrap();
+    record(&mut channel, -12, -1).unwrap();
+    refine(&mut channel, -6).unwrap();
+    let save = channel.save().unwrap();
+
+    let mut restored = Channel::restore(&save).unwrap();
+    assert_eq!(call_error(restored.poll(&Sensor(Some((7, -6))))).kind, stet::ErrorKind::Aborted);
+    assert_eq!(restored.save().unwrap(), save);
+    assert_eq!(record(&mut restored, 7, -6), Err(Refusal::ExponentOutOfRange));
+    let open = (1, -1_200_000, 1, Some((-1_200_000, -1_200_000)), [1, 0, 0, 0]);
+    assert_eq!(restored.statement().unwrap(), statement(-6, open));
+}
+
+#[test]
+fn a_large_reading_in_the_final_period_holds_up_a_finer_scale_for_good() {
+    let totals = Totals { sum: MAX.into(), count: 1, scale: 0 };
+    let open = (MAX, MAX.into(), 1, Some((MAX, MAX)), [0; 4]);
+    let save = written((0, 0), totals, open, (MAX - 1, 0, 0, None, [0; 4]));
+    let mut channel = Channel::restore(&save).unwrap();
+    assert_eq!(refine(&mut channel, -1), Err(ScaleError::ReadingTooLarge));
+    assert_eq!(close(&mut channel, MAX), Err(CloseError::FinalPeriod));
+    assert_eq!(refine(&mut channel, -1), Err(ScaleError::ReadingTooLarge));
+    assert_eq!(close(&mut channel, MAX - 1), Ok(empty(0, MAX - 1)));
+    assert_eq!(channel.save().unwrap(), save);
+}
+
 /// Has three threads record 1e0, 2e0 and 3e0 on one channel, 10,000 times each, while `bill` closes
 /// its periods. Returns the statements that `bill` kept and then the open one, and the totals.
 fn bill_among_readings(

@@ -24,6 +24,15 @@ fn a_reading_goes_to_a_finer_scale_and_back() {
 }
 
 #[test]
+fn readings_compare_by_their_fields_and_not_by_their_worth() {
+    let readings = [(12, -1), (1200, -3), (2, 0), (1234, -3)]
+        .map(|(mantissa, exponent)| Reading { mantissa, exponent });
+    assert_ne!(readings[0], readings[1]);
+    assert!(readings[2] < readings[3]);
+    assert_eq!(readings.map(|reading| reading.to_scale(-3).unwrap()), [1200, 1200, 2000, 1234]);
+}
+
+#[test]
 fn each_refusal_arrives_as_its_own_case_and_leaves_the_totals_alone() {
     let mut channel = milli_channel();
     assert_eq!(record(&mut channel, 12, -1), Ok(1200));
