@@ -2,28 +2,7 @@
 // README.md gives the layout, and gateways have stored it, so a change needs a new version.
 
 import crc
-
-// Why bytes weren't restored. It's the first of these that applies.
-pub type RestoreError =
-  // Their length or their checksum is wrong.
-  | damaged
-  // They're intact, but in a format that this library doesn't know.
-  | unknown_version
-  // Their figures contradict each other.
-  | inconsistent
-
-RestoreError is Shown {
-  fn text(self) -> Text { @text() }
-}
-
-// Returns the reason in words, which needs spare memory. Rust prints its name, which needs none.
-export fn RestoreError.text(self) -> Text {
-  match self {
-    :damaged => "the save is damaged"
-    :unknown_version => "the save has an unknown format version"
-    :inconsistent => "the save's figures contradict each other"
-  }
-}
+import ./reasons { RestoreError }
 
 const figure_count = 26
 const header_size = 16

@@ -52,11 +52,3 @@ test "version 2 has just one length" {
   expect unseal(intact(2, 236)) == Contents { figures: [0; figure_count], extra: 0 }
   expect unseal(intact(2, each(20, 228, 235, 237, 600))) fails :damaged
 }
-
-test "each reason not to restore says what went wrong" {
-  expect RestoreError.all.map(error => error.text()) == [
-    "the save is damaged",
-    "the save has an unknown format version",
-    "the save's figures contradict each other",
-  ]
-}

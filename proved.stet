@@ -2,7 +2,8 @@
 // exported.
 
 import ./reading { Reading }
-import ./rescale { Channel, Driver, ExponentRange, Refusal, Totals }
+import ./reasons { Refusal }
+import ./rescale { Channel, Driver, ExponentRange, Totals }
 import ./statement { Statement }
 
 // Rescales a reading to a finer scale and back, and says whether that gave the original. The only

@@ -1,27 +1,10 @@
 // A decimal reading, and its exact conversion from one scale to another.
 
+import ./reasons { Misfit }
+
 // A number that's worth `mantissa` × 10^`exponent`, so 1234e-3 is 1.234. Comparisons go by these
 // fields and not by worth, so bring two readings to one scale first.
 pub data Reading { mantissa: Int, exponent: i32 }
-
-// Why a reading can't be represented at a scale.
-pub type Misfit =
-  // It would need more than a signed 64-bit integer.
-  | too_large
-  // It has digits below the scale's unit, so it would have to be rounded.
-  | too_precise
-
-Misfit is Shown {
-  fn text(self) -> Text { @text() }
-}
-
-// Returns the reason in words, which needs spare memory. Rust prints its name, which needs none.
-export fn Misfit.text(self) -> Text {
-  match self {
-    :too_large => "the reading is too large for the scale"
-    :too_precise => "the reading would have to be rounded to fit the scale"
-  }
-}
 
 // Whether the reading is exactly `units` × 10^`scale`. It only multiplies, so it can't round.
 pub spec fn Reading.is_worth(self, units: Int, scale: Int) -> Bool {

@@ -44,11 +44,6 @@ test "only zero fits a scale that's as far away as can be" {
   expect convert(mantissa, lowest, highest) == :too_precise
 }
 
-test "each misfit says what went wrong" {
-  expect Misfit.too_large.text() == "the reading is too large for the scale"
-  expect Misfit.too_precise.text() == "the reading would have to be rounded to fit the scale"
-}
-
 test "every distance agrees with moving the decimal point" {
   for digits in [1, -1, 9, -9, 25] {
     for zeros in 0..=18 {

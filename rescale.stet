@@ -8,8 +8,9 @@ must terminate
 
 part save
 
-import ./envelope { Contents, RestoreError }
+import ./envelope { Contents }
 import ./reading { Reading }
+import ./reasons { CloseError, Refusal, RestoreError, ScaleError }
 import ./statement {
   Statement, Tallies, could_add_up, could_have_one_scale, finer_sum, has_room, leaves_room,
   totals_agree, totals_fit_one_scale,
@@ -32,80 +33,6 @@ claim never uses Driver.read except [Channel.poll]
 
 // What a channel has accepted so far: `count` readings, worth `sum` × 10^`scale` in all.
 pub data Totals { sum: i128, count: Int, scale: i32 }
-
-// Why a reading was left out of a channel's totals.
-pub type Refusal =
-  // Its exponent is outside the channel's declared range.
-  | exponent_out_of_range
-  // It would need more than a signed 64-bit integer at the channel's scale.
-  | too_large
-  // It has digits below the channel's unit, so it would have to be rounded.
-  | too_precise
-  // The channel already holds 2^63 - 1 readings, and can't count another.
-  | channel_full
-
-// Each reason's `text` has to stay an export of its own. If its words were in here, Rust would ask
-// for them whenever it printed the reason, and a gateway with no spare memory would die of that.
-Refusal is Shown {
-  fn text(self) -> Text { @text() }
-}
-
-// Returns the reason in words, which needs spare memory. Rust prints its name, which needs none.
-export fn Refusal.text(self) -> Text {
-  match self {
-    :exponent_out_of_range => "the exponent is outside the channel's declared range"
-    :too_large => "the reading is too large for the channel's scale"
-    :too_precise => "the reading would have to be rounded to fit the channel's scale"
-    :channel_full => "the channel can't count any more readings"
-  }
-}
-
-// Why a period wasn't closed.
-pub type CloseError =
-  // The number is neither the open period's nor that of the period that was closed last.
-  | wrong_period
-  // The open period is number 2^63 - 1, so no other could follow it.
-  | final_period
-
-CloseError is Shown {
-  fn text(self) -> Text { @text() }
-}
-
-// Returns the reason in words, which needs spare memory. Rust prints its name, which needs none.
-export fn CloseError.text(self) -> Text {
-  match self {
-    :wrong_period => "that period is neither the open one nor the one that was closed last"
-    :final_period => "the channel can't number any more periods"
-  }
-}
-
-// Why a channel's scale wasn't changed. It's the first of these that applies.
-pub type ScaleError =
-  // The scale is a higher number than the channel's.
-  | coarser
-  // No reading in the channel's range but zero could fit the scale, as it's 19 or more below the
-  // lowest exponent, or as far above the highest.
-  | nothing_fits
-  // In the new unit, the running sum could pass a signed 128-bit integer before the channel is
-  // full.
-  | total_too_large
-  // In the new unit, a reading of the open period would need more than a signed 64-bit integer.
-  // It's no obstacle once that period is closed.
-  | reading_too_large
-
-ScaleError is Shown {
-  fn text(self) -> Text { @text() }
-}
-
-// Returns the reason in words, which needs spare memory. Rust prints its name, which needs none.
-export fn ScaleError.text(self) -> Text {
-  match self {
-    :coarser => "that scale is coarser than the channel's"
-    :nothing_fits => "no reading in the channel's range but zero could fit that scale"
-    :total_too_large => "the channel's running total is too large for that scale"
-    :reading_too_large => "a reading in the open period is too large for that scale"
-  }
-}
 
 // One sensor's running totals and billing periods.
 pub type Channel {

@@ -323,31 +323,6 @@ test "a full channel takes a finer scale, even if its closed period's share pass
   expect channel.close_period(1) == closed
 }
 
-test "each reason not to change the scale says what went wrong" {
-  expect ScaleError.all.map(error => error.text()) == [
-    "that scale is coarser than the channel's",
-    "no reading in the channel's range but zero could fit that scale",
-    "the channel's running total is too large for that scale",
-    "a reading in the open period is too large for that scale",
-  ]
-}
-
-test "each reason not to close says what went wrong" {
-  expect CloseError.all.map(error => error.text()) == [
-    "that period is neither the open one nor the one that was closed last",
-    "the channel can't number any more periods",
-  ]
-}
-
-test "each refusal says what went wrong" {
-  expect Refusal.all.map(refusal => refusal.text()) == [
-    "the exponent is outside the channel's declared range",
-    "the reading is too large for the channel's scale",
-    "the reading would have to be rounded to fit the channel's scale",
-    "the channel can't count any more readings",
-  ]
-}
-
 type SteadyDriver { value: Reading }
 
 SteadyDriver is Driver {

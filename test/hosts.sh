@@ -23,8 +23,8 @@ do
   fi
 done
 
-# Nor may printing need any. If a type's `text` is inside its line for Shown, its Display asks the
-# library for a String. If `text` is an export of its own, Display just writes the case's name.
+# Nor may printing need any. If a type's only `text` is in its line for Shown, its Display asks the
+# library for a String. If it also exports a `text`, Display just writes the case's name.
 if grep -n -B2 'stet::show(' dist/rust/src/bound.rs | grep 'Display for'; then
   echo "printing these could end a gateway that has no spare memory" >&2
   exit 1
