@@ -9,10 +9,16 @@ const header_size = 16
 const checksum_size = 4
 const row_end = header_size + 8 * figure_count
 
-type Version = Int where 1 <= it <= 2
+pub data Contents { figures: [Int; figure_count], version: Version = :one }
 
-// A save of version 1 holds just the row of figures, and one of version 2 has another after it.
-pub data Contents { figures: [Int; figure_count], extra: Int? = none }
+pub type Version =
+  // The save holds just the row of figures.
+  | one
+  // The row is followed by the scale of the period that was closed last.
+  | two(closed_scale: Int)
+
+// A version as the header gives it.
+type VersionNumber = Int where 1 <= it <= 2
 
 // Whether the bytes state their own length, and end with the checksum of all before it.
 pub spec fn is_intact(bytes: [u8]) -> Bool {
@@ -21,14 +27,14 @@ pub spec fn is_intact(bytes: [u8]) -> Bool {
     and bytes.load_le32(bytes.size - 4) == crc.crc32_of(0, bytes[..bytes.size - 4])
 }
 
-// Whether the bytes are a save with these contents, in the version that goes with them.
+// Whether the bytes are a save with these contents.
 pub spec fn holds(bytes: [u8], contents: Contents) -> Bool {
   is_intact(bytes)
-    and match contents.extra {
-      none => bytes.size == 228 and Int.wrap(bytes.load_le64(0)) == 1
-      some(extra) => bytes.size == 236
+    and match contents.version {
+      :one => bytes.size == 228 and Int.wrap(bytes.load_le64(0)) == 1
+      :two(closed_scale) => bytes.size == 236
         and Int.wrap(bytes.load_le64(0)) == 2
-        and Int.wrap(bytes.load_le64(224)) == extra
+        and Int.wrap(bytes.load_le64(224)) == closed_scale
     }
     and every at in 0..26 {
       Int.wrap(bytes.load_le64(16 + 8 * at)) == contents.figures[at]
@@ -38,21 +44,21 @@ pub spec fn holds(bytes: [u8], contents: Contents) -> Bool {
 pub fn seal(contents: Contents) -> List<u8> {
   claim holds(result, contents)
 
-  Contents { figures, extra } = contents
-  version = if extra is none { 1 } else { 2 }
-  size = size_of(version)
+  Contents { figures, version } = contents
+  number = if version is :one { 1 } else { 2 }
+  size = size_of(number)
   var bytes = List<u8>()
-  bytes.put_le_i64(version)
+  bytes.put_le_i64(number)
   bytes.put_le_i64(size)
   for done, figure in figures {
     invariant bytes.size == header_size + 8 * done
-    invariant Int.wrap(bytes.load_le64(0)) == version and Int.wrap(bytes.load_le64(8)) == size
+    invariant Int.wrap(bytes.load_le64(0)) == number and Int.wrap(bytes.load_le64(8)) == size
     invariant every at in 0..done { Int.wrap(bytes.load_le64(16 + 8 * at)) == figures[at] }
 
     bytes.put_le_i64(figure)
   }
 
-  if extra is some(figure) { bytes.put_le_i64(figure) }
+  if version is :two(closed_scale) { bytes.put_le_i64(closed_scale) }
   bytes.put_le32(crc.crc32(0, bytes))
   bytes
 }
@@ -73,19 +79,20 @@ pub fn unseal(bytes: [u8]) -> Contents fails RestoreError {
   if bytes.size < header_size + checksum_size or bytes.le_i64(8) != bytes.size { fail :damaged }
   end = bytes.size - checksum_size
   if bytes.load_le32(end) != crc.crc32(0, bytes[..end]) { fail :damaged }
-  version = Version.of(Int.wrap(bytes.load_le64(0))) else fail :unknown_version
-  if bytes.size != size_of(version) { fail :damaged }
+  number = VersionNumber.of(Int.wrap(bytes.load_le64(0))) else fail :unknown_version
+  if bytes.size != size_of(number) { fail :damaged }
 
   var figures = [0; figure_count]
   for at in 0..figure_count {
     figures[at] = Int.wrap(bytes.load_le64(header_size + 8 * at))
   }
 
-  Contents { figures, extra: if version == 1 { none } else { Int.wrap(bytes.load_le64(row_end)) } }
+  if number == 1 { return Contents { figures, version: :one } }
+  Contents { figures, version: :two(closed_scale: Int.wrap(bytes.load_le64(row_end))) }
 }
 
-fn size_of(version: Version) -> Int {
-  row_end + (if version == 1 { 0 } else { 8 }) + checksum_size
+fn size_of(number: VersionNumber) -> Int {
+  row_end + (if number == 1 { 0 } else { 8 }) + checksum_size
 }
 
 // Intact bytes are no longer intact if they're cut short or added to.

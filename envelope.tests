@@ -1,4 +1,4 @@
-fn sample(extra: Int?) -> List<u8> { seal(Contents { figures: [-2; figure_count], extra }) }
+fn sample(version: Version) -> List<u8> { seal(Contents { figures: [-2; figure_count], version }) }
 
 // Intact bytes of any version and size, with zeros for their figures.
 fn intact(stated_version: Int, size: Int) -> List<u8> {
@@ -15,7 +15,7 @@ test "any figures come back as they were sealed" (contents: Contents) {
 }
 
 test "bytes that are cut short or added to are damaged" {
-  bytes = sample(each(none, some(-2)))
+  bytes = sample(each(:one, :two(-2)))
   for size in 0..bytes.size { expect unseal(bytes[..size]) fails :damaged }
   expect unseal(bytes + [0]) fails :damaged
   expect unseal(bytes + bytes) fails :damaged
@@ -27,7 +27,7 @@ test "bytes that are cut short or added to are damaged" {
 }
 
 test "bytes with any one bit changed are damaged, even in the version" {
-  var bytes = sample(each(none, some(-2)))
+  var bytes = sample(each(:one, :two(-2)))
   for at in 0..bytes.size {
     for bit in 0..8 {
       bytes[at] ^= u8(1 << bit)
@@ -49,6 +49,6 @@ test "version 1 has just one length" {
 }
 
 test "version 2 has just one length" {
-  expect unseal(intact(2, 236)) == Contents { figures: [0; figure_count], extra: 0 }
+  expect unseal(intact(2, 236)) == Contents { figures: [0; figure_count], version: :two(0) }
   expect unseal(intact(2, each(20, 228, 235, 237, 600))) fails :damaged
 }

@@ -12,8 +12,7 @@ import ./envelope { Contents }
 import ./reading { Reading }
 import ./reasons { CloseError, Refusal, RestoreError, ScaleError }
 import ./statement {
-  Statement, Tallies, could_add_up, could_have_one_scale, finer_sum, has_room, leaves_room,
-  totals_agree, totals_fit_one_scale,
+  Statement, Tallies, could_add_up, finer_sum, has_room, leaves_room, totals_agree,
 }
 
 // The exponents that a channel's driver may report, including both ends.

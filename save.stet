@@ -5,7 +5,7 @@ part of rescale
 // Returns bytes for the gateway to store, from which `Channel.restore` makes the same channel.
 // There are 228, or sometimes 236 after a change of scale.
 export fn Channel.save(self) -> List<u8> {
-  claim result.size <= 512 and envelope.is_intact(result)
+  claim envelope.is_intact(result)
   claim result.size == if @fits_version_1() { 228 } else { 236 }
 
   // Every save restores, and only what the proofs keep can differ, so no later call can tell.
@@ -41,21 +41,38 @@ fn Channel.contents(self) -> Contents {
   figures[..6].copy_from([Int(@range.lowest), @range.highest, @scale, low, high, @count])
   figures[6..16].copy_from(figures_of(@open))
   figures[16..].copy_from(if @closed is some(last) { figures_of(last) } else { no_period })
-  Contents { figures, extra: @closed_scale_to_save() }
+  if @closed is some(last) and not @check_fits_version_1() {
+    Contents { figures, version: :two(closed_scale: last.scale) }
+  } else {
+    Contents { figures, version: :one }
+  }
 }
 
-spec fn Channel.fits_version_1(self) -> Bool { could_have_one_scale(@sum, @count, @open, @closed) }
+// Whether the closed periods could all have had the channel's scale, in readings of 64 bits each.
+// Version 2 is only used where they couldn't, so a gateway that never changes a scale stores what
+// it always has.
+spec fn Channel.fits_version_1(self) -> Bool {
+  last = @closed else return true
+  (rest_sum, rest_count) = (@sum - @open.sum - last.sum, @count - @open.count - last.count)
+  last.scale == @open.scale
+    and rest_count * Int.min_value() <= rest_sum <= rest_count * Int.max_value()
+}
 
-// Version 2 adds the closed period's scale. It's only used where version 1 won't do, so a gateway
-// that never changes a scale stores what it always has.
-fn Channel.closed_scale_to_save(self) -> Int? {
-  last = try @closed
-  if totals_fit_one_scale(@sum, @count, @open, @closed) { none } else { last.scale }
+// Works out `fits_version_1` at run time.
+fn Channel.check_fits_version_1(self) -> Bool {
+  claim result == @fits_version_1()
+
+  last = @closed else return true
+  proof statement.sum_is_bounded(@open)
+  proof statement.sum_is_bounded(last)
+  (known, earlier) = (@open.sum + last.sum, i128(@count) - @open.count - last.count)
+  last.scale == @open.scale
+    and known + earlier * Int.min_value() <= @sum <= known + earlier * Int.max_value()
 }
 
 // Returns none if the figures contradict each other.
 fn channel_from(contents: Contents) -> Channel? {
-  Contents { figures, extra } = contents
+  Contents { figures, version } = contents
   (lowest, highest, scale) =
     (try i32.of(figures[0]), try i32.of(figures[1]), try i32.of(figures[2]))
   (sum, count) = (joined(figures[3], figures[4]), figures[5])
@@ -63,7 +80,8 @@ fn channel_from(contents: Contents) -> Channel? {
   closed = if figures[16..] == no_period {
     none
   } else {
-    some(try statement_from(figures[16..], try i32.of(extra else scale)))
+    closed_scale = if version is :two(saved) { try i32.of(saved) } else { scale }
+    some(try statement_from(figures[16..], closed_scale))
   }
 
   if lowest > highest or not totals_agree(sum, count, open, closed) { return none }
@@ -80,7 +98,10 @@ fn channel_from(contents: Contents) -> Channel? {
     restored: proof_only(Totals { sum, count, scale }),
   }
 
-  if channel.closed_scale_to_save() == extra { channel } else { none }
+  // The version has to be the one that `save` would choose. Version 1 can't have more in its
+  // earlier periods than their readings allow, and version 2 is never written where version 1 will
+  // do.
+  if (version is :one) == channel.check_fits_version_1() { channel } else { none }
 }
 
 fn figures_of(statement: Statement) -> [Int; 10] {

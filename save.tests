@@ -24,7 +24,7 @@ fn with_figure(bytes: [u8], at: Int, figure: Int) -> List<u8> {
 
 // The same figures as a save of version 2.
 fn with_closed_scale(bytes: [u8], scale: Int) -> List<u8> {
-  envelope.seal(Contents { ..envelope.unseal(bytes), extra: scale })
+  envelope.seal(Contents { ..envelope.unseal(bytes), version: :two(scale) })
 }
 
 fn expect_restores(bytes: [u8]) { expect Channel.restore(bytes).save() == bytes }

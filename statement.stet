@@ -59,19 +59,6 @@ pub spec fn could_add_up(sum: Int, count: Int, open: Statement, closed: Statemen
   }
 }
 
-// Whether the closed periods could all have had the open one's scale, in readings of 64 bits each.
-pub spec fn could_have_one_scale(
-  sum: Int,
-  count: Int,
-  open: Statement,
-  closed: Statement?,
-) -> Bool {
-  last = closed else return true
-  (rest_sum, rest_count) = (sum - open.sum - last.sum, count - open.count - last.count)
-  last.scale == open.scale
-    and rest_count * Int.min_value() <= rest_sum <= rest_count * Int.max_value()
-}
-
 // Whether a running sum stays in an i128, whatever readings fill the rest of its count.
 pub spec fn has_room(sum: Int, count: Int) -> Bool {
   left = Int.max_value() - count
@@ -145,19 +132,6 @@ pub fn totals_agree(sum: i128, count: Int, open: Statement, closed: Statement?) 
     and sum.floor_div(10) - open.sum.floor_div(10) == tenth
 }
 
-pub fn totals_fit_one_scale(sum: i128, count: Int, open: Statement, closed: Statement?) -> Bool {
-  proved require could_add_up(sum, count, open, closed)
-
-  claim result == could_have_one_scale(sum, count, open, closed)
-
-  last = closed else return true
-  proof sum_is_bounded(open)
-  proof sum_is_bounded(last)
-  (known, earlier) = (open.sum + last.sum, i128(count) - open.count - last.count)
-  last.scale == open.scale
-    and known + earlier * Int.min_value() <= sum <= known + earlier * Int.max_value()
-}
-
 pub fn leaves_room(sum: i128, count: Int) -> Bool {
   proved require count >= 0
 
@@ -206,7 +180,8 @@ fn Statement.is_consistent(self) -> Bool {
   lowest <= highest and highest + others * lowest <= @sum <= lowest + others * highest
 }
 
-proof fn sum_is_bounded(statement: Statement) {
+// Each reading in a period fits an Int, which limits its sum.
+pub proof fn sum_is_bounded(statement: Statement) {
   require statement.is_possible()
 
   claim statement.count * Int.min_value() <= statement.sum <= statement.count * Int.max_value()
