@@ -4,10 +4,14 @@
 import crc
 import ./reasons { RestoreError }
 
-const figure_count = 26
-const header_size = 16
+pub const figure_count = 26
+
+// These are in bytes. The header is two figures, the version and then the length.
+const figure_size = 8
+const length_start = figure_size
+const header_size = 2 * figure_size
+const row_end = header_size + figure_size * figure_count
 const checksum_size = 4
-const row_end = header_size + 8 * figure_count
 
 pub data Contents { figures: [Int; figure_count], version: Version = :one }
 
@@ -19,6 +23,9 @@ pub type Version =
 
 // A version as the header gives it.
 type VersionNumber = Int where 1 <= it <= 2
+
+// The spec functions and the claims give README.md's numbers and not the constants above, so that
+// a slip in a constant fails a proof.
 
 // Whether the bytes state their own length, and end with the checksum of all before it.
 pub spec fn is_intact(bytes: [u8]) -> Bool {
@@ -51,9 +58,12 @@ pub fn seal(contents: Contents) -> List<u8> {
   bytes.put_le_i64(number)
   bytes.put_le_i64(size)
   for done, figure in figures {
-    invariant bytes.size == header_size + 8 * done
-    invariant Int.wrap(bytes.load_le64(0)) == number and Int.wrap(bytes.load_le64(8)) == size
-    invariant every at in 0..done { Int.wrap(bytes.load_le64(16 + 8 * at)) == figures[at] }
+    invariant bytes.size == header_size + figure_size * done
+    invariant Int.wrap(bytes.load_le64(0)) == number
+    invariant Int.wrap(bytes.load_le64(length_start)) == size
+    invariant every at in 0..done {
+      Int.wrap(bytes.load_le64(header_size + figure_size * at)) == figures[at]
+    }
 
     bytes.put_le_i64(figure)
   }
@@ -76,7 +86,10 @@ pub fn unseal(bytes: [u8]) -> Contents fails RestoreError {
 
   // A save states its own length, so that another version's can be told from a damaged one even if
   // it's longer or shorter.
-  if bytes.size < header_size + checksum_size or bytes.le_i64(8) != bytes.size { fail :damaged }
+  if bytes.size < header_size + checksum_size or bytes.le_i64(length_start) != bytes.size {
+    fail :damaged
+  }
+
   end = bytes.size - checksum_size
   if bytes.load_le32(end) != crc.crc32(0, bytes[..end]) { fail :damaged }
   number = VersionNumber.of(Int.wrap(bytes.load_le64(0))) else fail :unknown_version
@@ -84,7 +97,7 @@ pub fn unseal(bytes: [u8]) -> Contents fails RestoreError {
 
   var figures = [0; figure_count]
   for at in 0..figure_count {
-    figures[at] = Int.wrap(bytes.load_le64(header_size + 8 * at))
+    figures[at] = Int.wrap(bytes.load_le64(header_size + figure_size * at))
   }
 
   if number == 1 { return Contents { figures, version: :one } }
@@ -92,7 +105,7 @@ pub fn unseal(bytes: [u8]) -> Contents fails RestoreError {
 }
 
 fn size_of(number: VersionNumber) -> Int {
-  row_end + (if number == 1 { 0 } else { 8 }) + checksum_size
+  row_end + (if number == 1 { 0 } else { figure_size }) + checksum_size
 }
 
 // Intact bytes are no longer intact if they're cut short or added to.

@@ -32,15 +32,23 @@ export fn Channel.restore(bytes: [u8]) -> Channel fails RestoreError {
   channel_from(contents) else fail :inconsistent
 }
 
+// The row has the channel's own figures, then the open period's, and then the closed period's.
+const open_start = 6
+const period_figure_count = 10
+const closed_start = open_start + period_figure_count
+
 // What's saved in place of the last closed period, until there is one.
-const no_period = [0; 10]
+const no_period = [0; period_figure_count]
 
 fn Channel.contents(self) -> Contents {
-  (low, high) = halves_of(@sum)
-  var figures = [0; 26]
-  figures[..6].copy_from([Int(@range.lowest), @range.highest, @scale, low, high, @count])
-  figures[6..16].copy_from(figures_of(@open))
-  figures[16..].copy_from(if @closed is some(last) { figures_of(last) } else { no_period })
+  (sum_low, sum_high) = halves_of(@sum)
+  own = [Int(@range.lowest), @range.highest, @scale, sum_low, sum_high, @count]
+  closed = if @closed is some(last) { figures_of(last) } else { no_period }
+
+  var figures = [0; envelope.figure_count]
+  figures[..open_start].copy_from(own)
+  figures[open_start..closed_start].copy_from(figures_of(@open))
+  figures[closed_start..].copy_from(closed)
   if @closed is some(last) and not @check_fits_version_1() {
     Contents { figures, version: :two(closed_scale: last.scale) }
   } else {
@@ -73,15 +81,15 @@ fn Channel.check_fits_version_1(self) -> Bool {
 // Returns none if the figures contradict each other.
 fn channel_from(contents: Contents) -> Channel? {
   Contents { figures, version } = contents
-  (lowest, highest, scale) =
-    (try i32.of(figures[0]), try i32.of(figures[1]), try i32.of(figures[2]))
-  (sum, count) = (joined(figures[3], figures[4]), figures[5])
-  open = try statement_from(figures[6..16], scale)
-  closed = if figures[16..] == no_period {
+  [saved_lowest, saved_highest, saved_scale, sum_low, sum_high, count, ..] = figures
+  (lowest, highest) = (try i32.of(saved_lowest), try i32.of(saved_highest))
+  (scale, sum) = (try i32.of(saved_scale), joined(sum_low, sum_high))
+  open = try statement_from(figures[open_start..closed_start], scale)
+  closed = if figures[closed_start..] == no_period {
     none
   } else {
     closed_scale = if version is :two(saved) { try i32.of(saved) } else { scale }
-    some(try statement_from(figures[16..], closed_scale))
+    some(try statement_from(figures[closed_start..], closed_scale))
   }
 
   if lowest > highest or not totals_agree(sum, count, open, closed) { return none }
@@ -104,12 +112,12 @@ fn channel_from(contents: Contents) -> Channel? {
   if (version is :one) == channel.check_fits_version_1() { channel } else { none }
 }
 
-fn figures_of(statement: Statement) -> [Int; 10] {
-  (low, high) = halves_of(statement.sum)
+fn figures_of(statement: Statement) -> [Int; period_figure_count] {
+  (sum_low, sum_high) = halves_of(statement.sum)
   [
     statement.period,
-    low,
-    high,
+    sum_low,
+    sum_high,
     statement.count,
     statement.lowest else 0,
     statement.highest else 0,
@@ -122,23 +130,30 @@ fn figures_of(statement: Statement) -> [Int; 10] {
 
 // Returns none if a period with no readings has a lowest or a highest.
 fn statement_from(figures: [Int], scale: i32) -> Statement? {
-  proved require figures.size == 10
+  proved require figures.size == period_figure_count
 
-  (count, lowest, highest) = (figures[3], figures[4], figures[5])
+  [
+    period,
+    sum_low,
+    sum_high,
+    count,
+    lowest,
+    highest,
+    exponent_out_of_range,
+    too_large,
+    too_precise,
+    channel_full,
+  ] = figures else panic("each caller is proved to pass one period's figures")
+
   if count == 0 and (lowest != 0 or highest != 0) { return none }
   Statement {
-    period: figures[0],
+    period,
     scale,
-    sum: joined(figures[1], figures[2]),
+    sum: joined(sum_low, sum_high),
     count,
     lowest: if count == 0 { none } else { lowest },
     highest: if count == 0 { none } else { highest },
-    refused: Tallies {
-      exponent_out_of_range: figures[6],
-      too_large: figures[7],
-      too_precise: figures[8],
-      channel_full: figures[9],
-    },
+    refused: Tallies { exponent_out_of_range, too_large, too_precise, channel_full },
   }
 }
 
@@ -159,14 +174,15 @@ proof fn figures_restore(channel: Channel) {
   })
 
   figures = channel.contents().figures
-  prove joined(figures[3], figures[4]) == channel.sum
-  prove figures[6..16] == figures_of(channel.open)
+  [_, _, _, sum_low, sum_high, ..] = figures
+  prove joined(sum_low, sum_high) == channel.sum
+  prove figures[open_start..closed_start] == figures_of(channel.open)
   statement_restores(channel.open)
-  prove statement_from(figures[6..16], channel.scale) == channel.open
+  prove statement_from(figures[open_start..closed_start], channel.scale) == channel.open
   if channel.closed is some(last) {
-    prove figures[16..] == figures_of(last)
+    prove figures[closed_start..] == figures_of(last)
     statement_restores(last)
-    prove statement_from(figures[16..], last.scale) == last
+    prove statement_from(figures[closed_start..], last.scale) == last
   }
 }
 
