@@ -3,8 +3,9 @@
 
 import ./reading { Reading }
 import ./reasons { Refusal }
-import ./rescale { Channel, Driver, ExponentRange, Totals }
+import ./rescale { Channel, Driver, ExponentRange }
 import ./statement { Statement }
+import ./totals { Totals }
 
 // Rescales a reading to a finer scale and back, and says whether that gave the original. The only
 // other outcome is that the first step reports the reading as too large.

@@ -11,9 +11,8 @@ part save
 import ./envelope { Contents }
 import ./reading { Reading }
 import ./reasons { CloseError, Refusal, RestoreError, ScaleError }
-import ./statement {
-  Statement, Tallies, could_add_up, finer_sum, has_room, leaves_room, totals_agree,
-}
+import ./statement { Statement, Tallies, finer_sum }
+import ./totals { Totals, check_could_add_up, check_has_room, could_add_up, has_room }
 
 // The exponents that a channel's driver may report, including both ends.
 pub data ExponentRange { lowest: i32, highest: i32 } where lowest <= highest
@@ -29,9 +28,6 @@ pub port Driver {
 
 // No other export may ask the driver, since the claims on `Channel.poll` wouldn't cover it.
 claim never uses Driver.read except [Channel.poll]
-
-// What a channel has accepted so far: `count` readings, worth `sum` × 10^`scale` in all.
-pub data Totals { sum: i128, count: Int, scale: i32 }
 
 // One sensor's running totals and billing periods.
 pub type Channel {
@@ -97,9 +93,6 @@ spec fn ExponentRange.has_reading_that_fits(self, scale: Int) -> Bool {
       and not reading.is_too_precise(scale)
   }
 }
-
-// The sum in units of 10^`finer`.
-spec fn Totals.sum_at(self, finer: Int) -> Int { @sum * Int(10).power(@scale - finer) }
 
 // Whether `readings` has all of `earlier` at its front, in the same order.
 spec fn begins_with(readings: [Reading], earlier: [Reading]) -> Bool {
@@ -339,11 +332,11 @@ export fn Channel.refine_scale(edit self, scale: i32) fails ScaleError {
   if scale > @scale { fail :coarser }
   if scale < @scale and not @range.can_reach(scale) { fail :nothing_fits }
   sum = finer_sum(@sum, Int(@scale) - scale) else fail :total_too_large
-  if not leaves_room(sum, @count) { fail :total_too_large }
+  if not check_has_room(sum, @count) { fail :total_too_large }
   open = @open.refined(scale) else fail :reading_too_large
 
   proof stays_exact_when_finer(@sum, @restored, @scale, @accepted, @range.lowest, scale)
-  proof statement.still_adds_up(@sum, @count, @open, @closed, open)
+  proof totals.still_adds_up(@sum, @count, @open, @closed, open)
   @scale = scale
   @sum = sum
   @open = open

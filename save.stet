@@ -92,8 +92,8 @@ fn channel_from(contents: Contents) -> Channel? {
     some(try statement_from(figures[closed_start..], closed_scale))
   }
 
-  if lowest > highest or not totals_agree(sum, count, open, closed) { return none }
-  if not leaves_room(sum, count) { return none }
+  if lowest > highest or not check_could_add_up(sum, count, open, closed) { return none }
+  if not check_has_room(sum, count) { return none }
 
   range = ExponentRange { lowest, highest }
   channel = Channel {

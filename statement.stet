@@ -43,27 +43,22 @@ pub spec fn Statement.is_possible(self) -> Bool {
     }
 }
 
-// Whether a channel's running totals can be the sum of all its periods, given the open one and the
-// one that was closed last.
-pub spec fn could_add_up(sum: Int, count: Int, open: Statement, closed: Statement?) -> Bool {
-  open.is_possible() and match closed {
-    none => open.period == 1 and sum == open.sum and count == open.count
-    some(last) => {
-      // The periods before those two have to hold the rest, at scales that aren't kept.
-      rest_count = count - open.count - last.count
-      last.is_possible()
-        and (last.period == open.period - 1 and last.scale >= open.scale)
-        and (if last.period == 1 { rest_count == 0 } else { rest_count >= 0 })
-        and (rest_count > 0 or sum == open.sum + last.sum * Int(10).power(last.scale - open.scale))
-    }
-  }
-}
+// Works out `is_possible` at run time, for figures that may be anything.
+pub fn Statement.check_is_possible(self) -> Bool {
+  claim result == @is_possible()
 
-// Whether a running sum stays in an i128, whatever readings fill the rest of its count.
-pub spec fn has_room(sum: Int, count: Int) -> Bool {
-  left = Int.max_value() - count
-  i128.min_value() <= sum + left * Int.min_value()
-    and sum + left * Int.max_value() <= i128.max_value()
+  Tallies { exponent_out_of_range, too_large, too_precise, channel_full } = @refused
+  if @period < 1 or min(min(exponent_out_of_range, too_large), min(too_precise, channel_full)) < 0 {
+    return false
+  }
+
+  if @count <= 0 {
+    return @count == 0 and @sum == 0 and @lowest is none and @highest is none
+  }
+
+  (some(lowest), some(highest)) = (@lowest, @highest) else return false
+  others = i128(@count - 1)
+  lowest <= highest and highest + others * lowest <= @sum <= lowest + others * highest
 }
 
 // Adds an accepted reading that's worth `units`.
@@ -112,35 +107,6 @@ spec fn is_scaled(figure: Int?, before: Int?, factor: Int) -> Bool {
   if before is some(was) { figure is some(now) and now == was * factor } else { figure is none }
 }
 
-// Tests figures from outside, which may be anything. Each step bounds the next one's arithmetic.
-pub fn totals_agree(sum: i128, count: Int, open: Statement, closed: Statement?) -> Bool {
-  claim result == could_add_up(sum, count, open, closed)
-
-  if not open.is_consistent() { return false }
-  last = closed else return open.period == 1 and sum == open.sum and count == open.count
-  if not last.is_consistent() or last.period != open.period - 1 or last.scale < open.scale {
-    return false
-  }
-
-  earlier = i128(count) - open.count - last.count
-  if earlier != 0 { return earlier > 0 and last.period > 1 }
-  if last.scale == open.scale { return sum == open.sum + last.sum }
-
-  // The closed period's share may be beyond an i128, but a tenth of it isn't.
-  tenth = finer_sum(last.sum, Int(last.scale) - open.scale - 1) else return false
-  sum.floor_mod(10) == open.sum.floor_mod(10)
-    and sum.floor_div(10) - open.sum.floor_div(10) == tenth
-}
-
-pub fn leaves_room(sum: i128, count: Int) -> Bool {
-  proved require count >= 0
-
-  claim result == has_room(sum, count)
-
-  left = i128(Int.max_value() - count)
-  i128.min_value() - left * Int.min_value() <= sum <= i128.max_value() - left * Int.max_value()
-}
-
 // Returns a sum in a unit that's `places` finer, or none if that doesn't fit.
 pub fn finer_sum(sum: i128, places: Size) -> i128? {
   spec exact = sum * Int(10).power(places)
@@ -163,44 +129,9 @@ pub fn finer_sum(sum: i128, places: Size) -> i128? {
   finer
 }
 
-fn Statement.is_consistent(self) -> Bool {
-  claim result == @is_possible()
-
-  Tallies { exponent_out_of_range, too_large, too_precise, channel_full } = @refused
-  if @period < 1 or min(min(exponent_out_of_range, too_large), min(too_precise, channel_full)) < 0 {
-    return false
-  }
-
-  if @count <= 0 {
-    return @count == 0 and @sum == 0 and @lowest is none and @highest is none
-  }
-
-  (some(lowest), some(highest)) = (@lowest, @highest) else return false
-  others = i128(@count - 1)
-  lowest <= highest and highest + others * lowest <= @sum <= lowest + others * highest
-}
-
 // Each reading in a period fits an Int, which limits its sum.
 pub proof fn sum_is_bounded(statement: Statement) {
   require statement.is_possible()
 
   claim statement.count * Int.min_value() <= statement.sum <= statement.count * Int.max_value()
-}
-
-// Figures that add up still do when the totals and the open period move to a finer unit.
-pub proof fn still_adds_up(
-  sum: Int,
-  count: Int,
-  open: Statement,
-  closed: Statement?,
-  finer: Statement,
-) {
-  require could_add_up(sum, count, open, closed)
-  require finer.scale <= open.scale, finer.restates(open, finer.scale), finer.is_possible()
-
-  claim could_add_up(sum * Int(10).power(open.scale - finer.scale), count, finer, closed)
-
-  if closed is some(last) {
-    power_of_sum(10, last.scale - open.scale, open.scale - finer.scale)
-  }
 }
