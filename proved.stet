@@ -1,9 +1,10 @@
 // Rules that span several calls, or that are about a call's run-time checks. Nothing here is
 // exported.
 
+import ./range { ExponentRange }
 import ./reading { Reading }
 import ./reasons { Refusal }
-import ./rescale { Channel, Driver, ExponentRange }
+import ./rescale { Channel, Driver }
 import ./statement { Statement }
 import ./totals { Totals }
 

@@ -9,13 +9,11 @@ must terminate
 part save
 
 import ./envelope { Contents }
+import ./range { ExponentRange }
 import ./reading { Reading }
 import ./reasons { CloseError, Refusal, RestoreError, ScaleError }
-import ./statement { Statement, Tallies, finer_sum }
+import ./statement { Statement, Tallies, finer_sum, tally }
 import ./totals { Totals, check_could_add_up, check_has_room, could_add_up, has_room }
-
-// The exponents that a channel's driver may report, including both ends.
-pub data ExponentRange { lowest: i32, highest: i32 } where lowest <= highest
 
 // A sensor's driver, for a gateway that would rather have `Channel.poll` fetch each reading.
 pub port Driver {
@@ -85,15 +83,6 @@ pub type Channel {
 
 pub spec fn Channel.has_range(self, range: ExponentRange) -> Bool { @range == range }
 
-// Whether any reading in the range, other than zero, can be represented at the scale.
-spec fn ExponentRange.has_reading_that_fits(self, scale: Int) -> Bool {
-  any reading: Reading {
-    (reading.mantissa != 0 and @lowest <= reading.exponent <= @highest)
-      and not reading.is_too_large(scale)
-      and not reading.is_too_precise(scale)
-  }
-}
-
 // Whether `readings` has all of `earlier` at its front, in the same order.
 spec fn begins_with(readings: [Reading], earlier: [Reading]) -> Bool {
   earlier.size <= readings.size and readings[..earlier.size] == earlier
@@ -116,32 +105,10 @@ export fn Channel.new(range: ExponentRange, scale: i32) -> Channel {
   Channel { range, scale, open, restored: proof_only(Totals { sum: 0, count: 0, scale }) }
 }
 
-// Whether `after` is `before` with one more accepted reading, which is worth `units`.
-spec fn has_gained(after: Statement, before: Statement, units: Int) -> Bool {
-  after.period == before.period
-    and after.sum == before.sum + units
-    and after.count == before.count + 1
-    and after.lowest == (if before.lowest is some(low) and low < units { low } else { units })
-    and after.highest == (if before.highest is some(high) and high > units { high } else { units })
-    and after.refused == before.refused
-}
-
-// Whether `after` is `before` with one more refusal for the reason, and nothing else changed.
-spec fn has_tallied(after: Channel, before: Channel, reason: Refusal) -> Bool {
-  (now, was) = (after.open.refused, before.open.refused)
-  identical(after, Channel { ..before, open: Statement { ..before.open, refused: now } })
-    and is_next(
-      now.exponent_out_of_range,
-      was.exponent_out_of_range,
-      reason == :exponent_out_of_range,
-    )
-    and is_next(now.too_large, was.too_large, reason == :too_large)
-    and is_next(now.too_precise, was.too_precise, reason == :too_precise)
-    and is_next(now.channel_full, was.channel_full, reason == :channel_full)
-}
-
-spec fn is_next(tally: Int, before: Int, is_its_reason: Bool) -> Bool {
-  tally == if is_its_reason and before < Int.max_value() { before + 1 } else { before }
+// Whether this is `before` with one more refusal for the reason, and nothing else changed.
+spec fn Channel.has_tallied(self, before: Channel, reason: Refusal) -> Bool {
+  identical(self, Channel { ..before, open: Statement { ..before.open, refused: @open.refused } })
+    and @open.refused.has_one_more(before.open.refused, reason)
 }
 
 // Adds a reading to the totals and the open period, and returns its value in the channel's units. A
@@ -163,8 +130,8 @@ export fn Channel.record(edit self, reading: Reading) -> Int fails Refusal {
     @accepted == old @accepted + [reading] and @sum == old @sum + result
   }
 
-  claim if succeeds { has_gained(@open, old @open, result) }
-  claim if fails reason { has_tallied(self, old self, reason) }
+  claim if succeeds { @open.has_gained(old @open, result) }
+  claim if fails reason { @has_tallied(old self, reason) }
 
   // Running out of memory here could close the channel, and lose its totals.
   claim never allocates
@@ -198,19 +165,6 @@ export fn Channel.record(edit self, reading: Reading) -> Int fails Refusal {
   units
 }
 
-// Adds one to the reason's tally, which stops at 2^63 - 1, and returns the reason.
-fn tally(edit tallies: Tallies, reason: Refusal) -> Refusal {
-  edit count = match reason {
-    :exponent_out_of_range => tallies.exponent_out_of_range
-    :too_large => tallies.too_large
-    :too_precise => tallies.too_precise
-    :channel_full => tallies.channel_full
-  }
-
-  if count < Int.max_value() { count += 1 }
-  reason
-}
-
 // Asks the driver for one reading, and records it. If the driver fails, or answers with an exponent
 // that's out of range, the call is aborted. The channel stays open and unchanged, so that isn't
 // tallied.
@@ -237,8 +191,8 @@ export fn Channel.poll(edit self) -> Int fails Refusal {
     }
   }
 
-  claim if succeeds { has_gained(@open, old @open, result) }
-  claim if fails reason { has_tallied(self, old self, reason) }
+  claim if succeeds { @open.has_gained(old @open, result) }
+  claim if fails reason { @has_tallied(old self, reason) }
 
   // An abort after a write would close the channel, so the driver has to be asked first, and
   // nothing after that may allocate.
@@ -330,7 +284,7 @@ export fn Channel.refine_scale(edit self, scale: i32) fails ScaleError {
   claim never allocates
 
   if scale > @scale { fail :coarser }
-  if scale < @scale and not @range.can_reach(scale) { fail :nothing_fits }
+  if scale < @scale and not @range.check_has_reading_that_fits(scale) { fail :nothing_fits }
   sum = finer_sum(@sum, Int(@scale) - scale) else fail :total_too_large
   if not check_has_room(sum, @count) { fail :total_too_large }
   open = @open.refined(scale) else fail :reading_too_large
@@ -340,30 +294,6 @@ export fn Channel.refine_scale(edit self, scale: i32) fails ScaleError {
   @scale = scale
   @sum = sum
   @open = open
-}
-
-// Whether the scale is within 18 places of the range. No higher power of ten fits in an Int.
-fn ExponentRange.can_reach(self, scale: i32) -> Bool {
-  claim result == @has_reading_that_fits(scale)
-
-  nearest = scale.clamp(@lowest, @highest)
-  if (Int(scale) - nearest).abs() > 18 { return false }
-
-  // At the nearest exponent, either 1 fits or the mantissa that's worth one unit does.
-  proof fits_in_range(self, scale, Reading {
-    mantissa: Int(10).power(max(scale - nearest, 0)),
-    exponent: nearest,
-  })
-
-  true
-}
-
-// Names the reading that shows that one fits.
-proof fn fits_in_range(range: ExponentRange, scale: Int, reading: Reading) {
-  require reading.mantissa != 0, range.lowest <= reading.exponent <= range.highest
-  require not reading.is_too_large(scale), not reading.is_too_precise(scale)
-
-  claim range.has_reading_that_fits(scale)
 }
 
 // Adding a reading's units to an exact sum gives an exact sum again.

@@ -1,6 +1,7 @@
 // What a channel accepted and refused in one billing period.
 
 import ./reading { Reading }
+import ./reasons { Refusal }
 
 // The figures of one billing period. Its sum, lowest and highest are in units of 10^`scale`.
 pub data Statement {
@@ -24,6 +25,31 @@ pub data Tallies {
   too_large: Int = 0,
   too_precise: Int = 0,
   channel_full: Int = 0,
+}
+
+// Adds one to the reason's tally, which stops at 2^63 - 1, and returns the reason.
+pub fn tally(edit tallies: Tallies, reason: Refusal) -> Refusal {
+  edit count = match reason {
+    :exponent_out_of_range => tallies.exponent_out_of_range
+    :too_large => tallies.too_large
+    :too_precise => tallies.too_precise
+    :channel_full => tallies.channel_full
+  }
+
+  if count < Int.max_value() { count += 1 }
+  reason
+}
+
+// Whether these are `before` with one more refusal for the reason.
+pub spec fn Tallies.has_one_more(self, before: Tallies, reason: Refusal) -> Bool {
+  is_next(@exponent_out_of_range, before.exponent_out_of_range, reason == :exponent_out_of_range)
+    and is_next(@too_large, before.too_large, reason == :too_large)
+    and is_next(@too_precise, before.too_precise, reason == :too_precise)
+    and is_next(@channel_full, before.channel_full, reason == :channel_full)
+}
+
+spec fn is_next(count: Int, before: Int, is_its_reason: Bool) -> Bool {
+  count == if is_its_reason and before < Int.max_value() { before + 1 } else { before }
 }
 
 // Whether some run of readings and refusals could have given these figures.
@@ -71,6 +97,16 @@ pub fn Statement.add(edit self, units: Int) {
   @count += 1
   @lowest = min(@lowest else units, units)
   @highest = max(@highest else units, units)
+}
+
+// Whether this is `before` with one more accepted reading, which is worth `units`.
+pub spec fn Statement.has_gained(self, before: Statement, units: Int) -> Bool {
+  @period == before.period
+    and @sum == before.sum + units
+    and @count == before.count + 1
+    and @lowest == (if before.lowest is some(low) and low < units { low } else { units })
+    and @highest == (if before.highest is some(high) and high > units { high } else { units })
+    and @refused == before.refused
 }
 
 // Returns the same figures in a finer unit, or none if the lowest or the highest doesn't fit it.
