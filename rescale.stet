@@ -6,7 +6,7 @@ must not panic
 // A claim says nothing of a call that hangs, so a release has to prove that every loop ends.
 must terminate
 
-part save
+part channel_terms, save
 
 import ./envelope { Contents }
 import ./range { ExponentRange }
@@ -47,7 +47,7 @@ pub type Channel {
   claim every reading in @accepted { @range.lowest <= reading.exponent <= @range.highest }
   // The totals never drift from the readings that were accepted.
   claim @scale <= @restored.scale
-  claim is_exact_sum(@sum - @restored.sum_at(@scale), @scale, @accepted, min(@scale, @range.lowest))
+  claim @is_exact_sum(@sum, @scale)
   claim @count == @restored.count + @accepted.size
   // This is why the sum can't overflow while the count has room.
   claim has_room(@sum, @count)
@@ -81,20 +81,6 @@ pub type Channel {
     }
   }
 
-pub spec fn Channel.has_range(self, range: ExponentRange) -> Bool { @range == range }
-
-// Whether `readings` has all of `earlier` at its front, in the same order.
-spec fn begins_with(readings: [Reading], earlier: [Reading]) -> Bool {
-  earlier.size <= readings.size and readings[..earlier.size] == earlier
-}
-
-// Whether `sum` × 10^`scale` is exactly the sum of the readings. Both sides are counted in units of
-// 10^`finest`, which has to be at or below every exponent, so that nothing needs dividing.
-spec fn is_exact_sum(sum: Int, scale: Int, readings: [Reading], finest: Int) -> Bool {
-  sum * Int(10).power(scale - finest)
-    == readings.sum(reading => reading.mantissa * Int(10).power(reading.exponent - finest))
-}
-
 // Starts an empty channel that counts in units of 10^`scale`. The scale needn't be in the range.
 export fn Channel.new(range: ExponentRange, scale: i32) -> Channel {
   claim result.range == range and result.scale == scale and result.accepted.is_empty()
@@ -103,12 +89,6 @@ export fn Channel.new(range: ExponentRange, scale: i32) -> Channel {
 
   open = Statement { period: 1, scale }
   Channel { range, scale, open, restored: proof_only(Totals { sum: 0, count: 0, scale }) }
-}
-
-// Whether this is `before` with one more refusal for the reason, and nothing else changed.
-spec fn Channel.has_tallied(self, before: Channel, reason: Refusal) -> Bool {
-  identical(self, Channel { ..before, open: Statement { ..before.open, refused: @open.refused } })
-    and @open.refused.has_one_more(before.open.refused, reason)
 }
 
 // Adds a reading to the totals and the open period, and returns its value in the channel's units. A
@@ -150,15 +130,8 @@ export fn Channel.record(edit self, reading: Reading) -> Int fails Refusal {
     }
   }
 
+  proof stays_exact(self, reading, units)
   @count = @count.checked_add(1) else fail tally(edit @open.refused, :channel_full)
-  proof stays_exact(
-    @sum - @restored.sum_at(@scale),
-    @scale,
-    @accepted,
-    min(@scale, @range.lowest),
-    reading,
-    units,
-  )
   @sum += units
   @open.add(units)
   @accepted = proof_only(@accepted + [reading])
@@ -203,13 +176,7 @@ export fn Channel.poll(edit self) -> Int fails Refusal {
 // Returns the exact sum of the readings that were accepted in all periods, and how many there are.
 export fn Channel.totals(self) -> Totals {
   claim result.scale == @scale and result.count == @restored.count + @accepted.size
-  claim is_exact_sum(
-    result.sum - @restored.sum_at(@scale),
-    result.scale,
-    @accepted,
-    min(@scale, @range.lowest),
-  )
-
+  claim @is_exact_sum(result.sum, result.scale)
   claim never allocates
 
   Totals { sum: @sum, count: @count, scale: @scale }
@@ -289,74 +256,9 @@ export fn Channel.refine_scale(edit self, scale: i32) fails ScaleError {
   if not check_has_room(sum, @count) { fail :total_too_large }
   open = @open.refined(scale) else fail :reading_too_large
 
-  proof stays_exact_when_finer(@sum, @restored, @scale, @accepted, @range.lowest, scale)
+  proof stays_exact_when_finer(self, scale)
   proof totals.still_adds_up(@sum, @count, @open, @closed, open)
   @scale = scale
   @sum = sum
   @open = open
-}
-
-// Adding a reading's units to an exact sum gives an exact sum again.
-proof fn stays_exact(
-  sum: Int,
-  scale: Int,
-  readings: [Reading],
-  finest: Int,
-  reading: Reading,
-  units: Int,
-) {
-  require finest <= scale, finest <= reading.exponent
-  require is_exact_sum(sum, scale, readings, finest), reading.is_worth(units, scale)
-
-  claim is_exact_sum(sum + units, scale, readings + [reading], finest)
-
-  if reading.exponent >= scale {
-    power_of_sum(10, reading.exponent - scale, scale - finest)
-  } else {
-    power_of_sum(10, scale - reading.exponent, reading.exponent - finest)
-  }
-
-  // Both sides of the sum grow by the same amount.
-  prove units * Int(10).power(scale - finest)
-    == reading.mantissa * Int(10).power(reading.exponent - finest)
-}
-
-// An exact sum is still exact in a finer unit.
-proof fn stays_exact_when_finer(
-  sum: Int,
-  restored: Totals,
-  scale: Int,
-  readings: [Reading],
-  lowest: Int,
-  finer: Int,
-) {
-  require finer <= scale <= restored.scale, every reading in readings { lowest <= reading.exponent }
-  require is_exact_sum(sum - restored.sum_at(scale), scale, readings, min(scale, lowest))
-
-  claim is_exact_sum(
-    sum * Int(10).power(scale - finer) - restored.sum_at(finer),
-    finer,
-    readings,
-    min(finer, lowest),
-  )
-
-  (finest, next) = (min(scale, lowest), min(finer, lowest))
-  power_of_sum(10, restored.scale - scale, scale - finer)
-  power_of_sum(10, scale - finer, finer - next)
-  power_of_sum(10, scale - finest, finest - next)
-  sums_in_proportion(readings, finest, next)
-}
-
-// The readings' sum in one unit is a power of ten times their sum in another.
-proof fn sums_in_proportion(readings: [Reading], scale: Int, finer: Int) {
-  require finer <= scale, every reading in readings { scale <= reading.exponent }
-
-  claim readings.sum(reading => reading.mantissa * Int(10).power(reading.exponent - finer))
-    == readings.sum(reading => reading.mantissa * Int(10).power(reading.exponent - scale))
-      * Int(10).power(scale - finer)
-
-  if readings.last() is some(last) {
-    sums_in_proportion(readings[..readings.size - 1], scale, finer)
-    power_of_sum(10, last.exponent - scale, scale - finer)
-  }
 }
