@@ -18,8 +18,8 @@ import ./totals { Totals, check_could_add_up, check_has_room, could_add_up, has_
 // A sensor's driver, for a gateway that would rather have `Channel.poll` fetch each reading.
 pub port Driver {
   // Returns the sensor's present reading, whose exponent has to be in `range`. It shouldn't consume
-  // the reading. This has to stay `readonly`, or a bad answer would close the channel and lose its
-  // totals.
+  // the reading. This has to stay `readonly`, or a bad answer would cost the gateway its handle to
+  // the channel, and so its totals.
   read(range: ExponentRange) readonly -> Reading
     guarded claim range.lowest <= result.exponent <= range.highest
 }
@@ -113,7 +113,7 @@ export fn Channel.record(edit self, reading: Reading) -> Int fails Refusal {
   claim if succeeds { @open.has_gained(old @open, result) }
   claim if fails reason { @has_tallied(old self, reason) }
 
-  // Running out of memory here could close the channel, and lose its totals.
+  // Running out of memory here could cost the gateway its handle to the channel.
   claim never allocates
 
   // A call that hung on some reading would meet all the claims above.
@@ -139,7 +139,7 @@ export fn Channel.record(edit self, reading: Reading) -> Int fails Refusal {
 }
 
 // Asks the driver for one reading, and records it. If the driver fails, or answers with an exponent
-// that's out of range, the call is aborted. The channel stays open and unchanged, so that isn't
+// that's out of range, the call is aborted. The channel stays usable and unchanged, so that isn't
 // tallied.
 //
 // It needs spare memory, and ends the process if there's none. Polls that overlap on one thread may
@@ -167,8 +167,8 @@ export fn Channel.poll(edit self) -> Int fails Refusal {
   claim if succeeds { @open.has_gained(old @open, result) }
   claim if fails reason { @has_tallied(old self, reason) }
 
-  // An abort after a write would close the channel, so the driver has to be asked first, and
-  // nothing after that may allocate.
+  // An abort after a write would cost the gateway its handle to the channel, so the driver has to
+  // be asked first, and nothing after that may allocate.
   reading = Driver.read(@range)
   @record(reading)
 }
@@ -212,7 +212,7 @@ export fn Channel.close_period(edit self, period: Int) -> Statement fails CloseE
   claim if fails { identical(self, old self) }
   claim identical(self, Channel { ..old self, open: @open, closed: @closed })
 
-  // Running out of memory here could close the channel, and lose its totals.
+  // Running out of memory here could cost the gateway its handle to the channel.
   claim never allocates
 
   if @closed is some(last) and last.period == period { return last }
@@ -247,7 +247,7 @@ export fn Channel.refine_scale(edit self, scale: i32) fails ScaleError {
   claim if fails { identical(self, was) }
   claim identical(self, Channel { ..was, scale: @scale, sum: @sum, open: @open })
 
-  // Running out of memory here could close the channel, and lose its totals.
+  // Running out of memory here could cost the gateway its handle to the channel.
   claim never allocates
 
   if scale > @scale { fail :coarser }
