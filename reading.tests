@@ -1,9 +1,9 @@
-import ./model
+import ./digit_model { Outcome, move_point }
 
 // Exponents that are close enough for many readings to fit, and far enough apart for some not to.
-type Nearby = i32 where -12 <= it <= 12
+type SpreadExponent = i32 where -12 <= it <= 12
 
-fn convert(mantissa: Int, exponent: i32, scale: i32) -> model.Outcome {
+fn convert(mantissa: Int, exponent: i32, scale: i32) -> Outcome {
   units = Reading { mantissa, exponent }.to_scale(scale) catch misfit {
     return match misfit {
       :too_large => :too_large
@@ -49,7 +49,7 @@ test "every distance agrees with moving the decimal point" {
     for zeros in 0..=18 {
       mantissa = Int(digits).checked_mul(Int(10).pow(zeros)) else continue
       for scale in -21..=21 {
-        expect convert(mantissa, 0, i32(scale)) == model.move_point(mantissa, 0, scale)
+        expect convert(mantissa, 0, i32(scale)) == move_point(mantissa, 0, scale)
       }
     }
   }
@@ -57,17 +57,21 @@ test "every distance agrees with moving the decimal point" {
 
 test "any reading agrees with moving the decimal point" (
   mantissa: Int,
-  exponent: Nearby,
-  scale: Nearby,
+  exponent: SpreadExponent,
+  scale: SpreadExponent,
 ) {
-  expect convert(mantissa, exponent, scale) == model.move_point(mantissa, exponent, scale)
+  expect convert(mantissa, exponent, scale) == move_point(mantissa, exponent, scale)
 }
 
-test "a finer scale and back gives the original" (mantissa: Int, a: Nearby, b: Nearby) {
+test "a finer scale and back gives the original" (
+  mantissa: Int,
+  a: SpreadExponent,
+  b: SpreadExponent,
+) {
   (fine, coarse) = (min(a, b), max(a, b))
   match convert(mantissa, coarse, fine) {
     :units(units) => expect convert(units, fine, coarse) == :units(mantissa)
-    :too_large => expect model.move_point(mantissa, coarse, fine) == :too_large
+    :too_large => expect move_point(mantissa, coarse, fine) == :too_large
     :too_precise => panic("a finer scale loses no digits")
   }
 }

@@ -1,4 +1,5 @@
-import ./model
+import ./digit_model
+import ./ledger_model { Ledger, Period }
 
 // Counts in thousandths, and takes exponents from -4 to 2.
 fn milli_channel() -> Channel { Channel.new(ExponentRange { lowest: -4, highest: 2 }, -3) }
@@ -235,7 +236,7 @@ test "an empty channel takes just the finer scales that some reading fits" {
   (lowest, highest) = each((-6, 6), (0, 0), (-9, -8), (3, 5))
   for scale in -30..=30 {
     var channel = Channel.new(ExponentRange { lowest: i32(lowest), highest: i32(highest) }, 31)
-    if model.only_zero_fits(lowest, highest, scale) {
+    if digit_model.only_zero_fits(lowest, highest, scale) {
       expect_scale_refused(edit channel, i32(scale), :nothing_fits)
     } else {
       channel.refine_scale(i32(scale))
@@ -395,12 +396,12 @@ test "the widest range takes any exponent, but only zero fits from the far end" 
 }
 
 // With few exponents, generated readings often land on each side of a range and a scale.
-type Nearby = i32 where -5 <= it <= 5
+type SmallExponent = i32 where -5 <= it <= 5
 
 test "a channel agrees with a plain list of what it should accept" (
-  ends: (Nearby, Nearby),
-  scale: Nearby,
-  readings: List<(Int, Nearby)>,
+  ends: (SmallExponent, SmallExponent),
+  scale: SmallExponent,
+  readings: List<(Int, SmallExponent)>,
 ) {
   expect_plain_totals(ends, scale, readings.map(((mantissa, at)) => reading_of(mantissa, at)))
 }
@@ -440,7 +441,7 @@ fn expect_plain_totals(ends: (i32, i32), scale: i32, readings: [Reading]) {
       expect recorded.record(next) fails :exponent_out_of_range
     } else {
       with Driver = SteadyDriver { value: next } {
-        match model.move_point(next.mantissa, next.exponent, scale) {
+        match digit_model.move_point(next.mantissa, next.exponent, scale) {
           :too_large => {
             expect recorded.record(next) fails :too_large
             expect polled.poll() fails :too_large
@@ -464,7 +465,12 @@ fn expect_plain_totals(ends: (i32, i32), scale: i32, readings: [Reading]) {
   }
 }
 
-type Step = record(Int, Nearby) | poll(Int, Nearby) | close(Offset) | restart | refine(Scale)
+type Step =
+  | record(Int, SmallExponent)
+  | poll(Int, SmallExponent)
+  | close(Offset)
+  | restart
+  | refine(Scale)
 
 // From as coarse as a channel starts, to so fine that only a sum of zero fits.
 type Scale = i32 where -45 <= it <= 5
@@ -473,20 +479,23 @@ type Scale = i32 where -45 <= it <= 5
 type Offset = Int where -2 <= it <= 1
 
 test "billing agrees with a plain list of what each period was given" (
-  scale: Nearby,
+  scale: SmallExponent,
   steps: List<Step>,
 ) {
   expect_plain_billing(-4, scale, steps.filter(step => step is not :refine(_)))
 }
 
-test "billing agrees with a plain list across changes of scale" (scale: Nearby, steps: List<Step>) {
+test "billing agrees with a plain list across changes of scale" (
+  scale: SmallExponent,
+  steps: List<Step>,
+) {
   // The second range reaches every scale, so that only the figures can hold a change up.
   expect_plain_billing(each(-4, -27), scale, steps)
 }
 
 fn expect_plain_billing(lowest: i32, scale: i32, steps: [Step]) {
   var channel = Channel.new(ExponentRange { lowest, highest: 2 }, scale)
-  var ledger = model.Ledger { lowest, highest: 2, periods: [model.Period { scale }] }
+  var ledger = Ledger { lowest, highest: 2, periods: [Period { scale }] }
   for step in steps {
     open = ledger.periods.size
     match step {

@@ -1,52 +1,21 @@
-// A slow, plain version of rescaling for the tests. It works on digits, and does no arithmetic on
-// the mantissa, so it can't share an overflow or a rounding mistake with the library.
+// A slow, plain version of a channel's billing for the tests. It keeps every reading that each
+// period was given, and works out a statement from them each time that it's asked.
 
+import ./digit_model { move_point, only_zero_fits }
 import ./statement { Statement, Tallies }
 
-pub type Outcome = units(Int) | too_large | too_precise
-
-// Writes the number out, moves its decimal point, and reads it back.
-pub fn move_point(mantissa: Int, exponent: Int, scale: Int) -> Outcome {
-  if mantissa == 0 { return :units(0) }
-
-  var digits = "{mantissa}"
-  for _ in scale..exponent {
-    digits.push('0')
-    if digits.to_int() is none { return :too_large }  // There may be billions of zeros to go.
-  }
-
-  for _ in exponent..scale {
-    if not digits.ends_with("0") { return :too_precise }
-    _ = digits.pop()
-  }
-
-  if digits.to_int() is some(units) { :units(units) } else { :too_large }
-}
-
-// Tries each exponent with a 1 and every number of zeros that a mantissa has room for.
-pub fn only_zero_fits(lowest: Int, highest: Int, scale: Int) -> Bool {
-  for exponent in lowest..=highest {
-    var digits = "1"
-    while digits.to_int() is some(mantissa) {
-      if move_point(mantissa, exponent, scale) is :units(_) { return false }
-      digits.push('0')
-    }
-  }
-
-  true
-}
-
-// A plain version of a channel's billing. It keeps every reading that each period was given, and
-// works out a statement from them each time that it's asked. The last period is the open one.
+// The last period is the open one.
 pub data Ledger { lowest: Int, highest: Int, periods: List<Period> }
 
-// Each reading is a mantissa, an exponent and the scale that the channel had when it arrived.
-pub data Period { scale: i32, readings: List<(Int, Int, Int)> = [] }
+pub data Period { scale: i32, readings: List<GivenReading> = [] }
+
+// A reading that the channel was given, whether or not it was accepted.
+pub data GivenReading { mantissa: Int, exponent: Int, scale_on_arrival: Int }
 
 pub fn Ledger.scale(self) -> i32 { @periods[@periods.size - 1].scale }
 
 pub fn Ledger.add(edit self, mantissa: Int, exponent: Int) {
-  reading = (mantissa, exponent, Int(@scale()))
+  reading = GivenReading { mantissa, exponent, scale_on_arrival: @scale() }
   @periods[@periods.size - 1].readings.push(reading)
 }
 
@@ -69,8 +38,9 @@ pub fn Ledger.refine(edit self, scale: i32) -> Text? {
   }
 
   edit open = @periods[@periods.size - 1]
-  for (mantissa, exponent, then) in open.readings {
-    is_kept = @lowest <= exponent <= @highest and move_point(mantissa, exponent, then) is :units(_)
+  for GivenReading { mantissa, exponent, scale_on_arrival } in open.readings {
+    is_kept = @lowest <= exponent <= @highest
+      and move_point(mantissa, exponent, scale_on_arrival) is :units(_)
     if is_kept and move_point(mantissa, exponent, scale) is :too_large {
       return "reading_too_large"
     }
@@ -101,13 +71,13 @@ fn move_sum(sum: i128, scale: Int, finer: Int) -> i128? {
 pub fn Ledger.statement(self, period: Int) -> Statement {
   Period { scale, readings } = @periods[period - 1]
   var kept = List<Int>(), refused = Tallies {}
-  for (mantissa, exponent, then) in readings {
+  for GivenReading { mantissa, exponent, scale_on_arrival } in readings {
     if exponent < @lowest or exponent > @highest {
       refused.exponent_out_of_range += 1
       continue
     }
 
-    match move_point(mantissa, exponent, then) {
+    match move_point(mantissa, exponent, scale_on_arrival) {
       :units(_) => {
         :units(units) =
           move_point(mantissa, exponent, scale) else panic("`refine` checks that it fits")
