@@ -30,3 +30,8 @@ impl fmt::Display for Miss {
         }
     }
 }
+
+/// Has `cargo test` build and run the examples in README.md.
+#[cfg(doctest)]
+#[doc = include_str!("../../../README.md")]
+struct Readme;
